@@ -79,3 +79,39 @@ proof fn walk_is_found(maze: Maze, is_found: [Bool], steps: Int) {
 
   if steps > 0 { walk_is_found(maze, is_found, steps - 1) }
 }
+
+// If the ground that can be reached in one maze is the same in another, it can be reached there
+// too.
+pub proof fn walks_survive(before: Maze, after: Maze) {
+  require every site: Site {
+    if is_reachable(before, site) { after[site] == before[site] }
+  }
+
+  claim every site: Site {
+    if is_reachable(before, site) { is_reachable(after, site) }
+  }
+
+  prove every site: Site {
+    every steps: Steps {
+      if is_within(before, site, steps.count) { is_reachable(after, site) }
+    }
+  } by {
+    walk_survives(before, after, steps)
+  }
+}
+
+proof fn walk_survives(before: Maze, after: Maze, steps: Steps) {
+  require every site: Site {
+    if is_reachable(before, site) { after[site] == before[site] }
+  }
+
+  claim every site: Site {
+    if is_within(before, site, steps.count) { is_within(after, site, steps.count) }
+  }
+
+  decreases max(steps.count, 0)
+
+  if steps.count > 0 {
+    walk_survives(before, after, Steps { count: steps.count - 1 })
+  }
+}
