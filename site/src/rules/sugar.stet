@@ -139,6 +139,80 @@ pub fn Sugar.grow(edit self, buds: [Bud], waterline: Int) {
   }
 }
 
+// Dissolves the grains at these sites, and drops whatever that cuts off from the string. Returns
+// the grains that fell, at the sites that they fell from.
+pub fn Sugar.melt(edit self, sites: [Site]) -> Grains {
+  spec left = without(old @grains, sites)
+
+  // A grain falls exactly when it has lost its last connection to the string.
+  claim every site: Site {
+    result[site] == if is_held(left, site) { none } else { left[site] }
+  }
+
+  claim every site: Site {
+    @grains[site] == if is_held(left, site) { left[site] } else { none }
+  }
+
+  // What fell is at the bottom, so by the total, what melted is in the syrup.
+  claim @fallen == old @fallen + grain_count(result)
+  claim @seeded == old @seeded
+
+  var remaining: Grains = without(@grains, sites)
+  @dissolved += grain_count(@grains) - grain_count(remaining)
+  loose = remove_loose(edit remaining)
+  @grains = remaining
+  @fallen += grain_count(loose)
+  loose
+}
+
+// Melts up to this many grains off the bottom of the pot.
+pub fn Sugar.reclaim(edit self, most: Size) {
+  claim @fallen == max(old @fallen - most, 0)
+  claim @grains == old @grains and @seeded == old @seeded
+
+  amount = min(most, @fallen)
+  @fallen -= amount
+  @dissolved += amount
+}
+
+fn without(grains: Grains, sites: [Site]) -> Grains {
+  claim every site: Site {
+    result[site] == if sites.has(site) { none } else { grains[site] }
+  }
+
+  claim grain_count(result) <= grain_count(grains)
+
+  var left = grains
+  for site in sites { left[site] = none }
+  left
+}
+
+// Takes out the grains that the string doesn't hold, and returns them.
+fn remove_loose(edit grains: Grains) -> Grains {
+  claim every site: Site {
+    result[site] == if is_held(old grains, site) { none } else { (old grains)[site] }
+  }
+
+  claim every site: Site {
+    grains[site] == if is_held(old grains, site) { (old grains)[site] } else { none }
+  }
+
+  claim every site: Site {
+    if is_held(old grains, site) { is_held(grains, site) }
+  }
+
+  claim grain_count(grains) + grain_count(result) == grain_count(old grains)
+
+  held = flood(solids(grains))
+  var loose: Grains = List.filled(site_count, none)
+  for site in 0..site_count {
+    if not held[site] { loose[site] = grains[site].take() }
+  }
+
+  proof maze.walks_survive(solids(old grains), solids(grains))
+  loose
+}
+
 // Puts a grain against the string or against a grain that's held, so that it's held too.
 fn attach(edit grains: Grains, bud: Bud, footing: Site) {
   proved require grains[bud.site] is none and not is_string(bud.site) and touches(footing, bud.site)

@@ -42,3 +42,37 @@ test "nothing grows in a pocket that the syrup can't get into" {
   expect not sugar.seed(out(1, 10), submerged)
   expect sugar.on_string() == 4
 }
+
+// An arch that stands on the string at rows 10 and 12.
+const arch = [(1, 10), (2, 10), (2, 11), (2, 12), (1, 12)]
+
+test "an arch stays up on one foot, and falls when it loses the other" {
+  var sugar = built(arch)
+  expect grain_count(sugar.melt([out(1, 10)])) == 0
+  expect (sugar.dissolved, sugar.on_string(), sugar.fallen) == (5996, 4, 0)
+
+  fell = sugar.melt([out(1, 12)])
+  expect [fell[out(2, 10)], fell[out(2, 11)], fell[out(2, 12)]] == [1, 2, 3]
+  expect (sugar.dissolved, sugar.on_string(), sugar.fallen) == (5997, 0, 3)
+}
+
+test "a corner isn't a connection" {
+  var sugar = built([(1, 10), (2, 10), (2, 11)])
+  _ = sugar.melt([out(2, 10)])
+  expect (sugar.on_string(), sugar.fallen) == (1, 1)
+}
+
+test "melting an empty site, or one site twice, makes no sugar" {
+  var sugar = built([(1, 10)])
+  _ = sugar.melt([out(1, 10), out(1, 10), out(9, 9), out(0, 10)])
+  expect sugar.dissolved == 6000
+}
+
+test "no more can be reclaimed than has fallen" {
+  var sugar = built(arch)
+  _ = sugar.melt([out(1, 10), out(1, 12)])
+  sugar.reclaim(2)
+  expect sugar.fallen == 1
+  sugar.reclaim(2)
+  expect (sugar.dissolved, sugar.fallen) == (6000, 0)
+}
