@@ -1,0 +1,126 @@
+// One string's time over the pot, which moves on a tick at a time.
+import random { Rng }
+import ./crystal { Crystal, crystals_in }
+import ./grid { Site, rows, site_at, string_left }
+import ./growing
+import ./habit { Habit }
+import ./heat { Zone }
+import ./melting
+import ./point { Point }
+import ./sugar { Bud, Sugar }
+
+pub const ticks_a_second = 20
+pub const tick_seconds = 1.0 / F64(ticks_a_second)
+
+// The string travels this many rows between its hook and the bottom of a dip, in half a second.
+pub const travel = 120
+const rows_a_tick = 12
+
+// How long the string can stay in warm syrup before it's hot through.
+pub const soak_limit = 32
+
+pub type Batch {
+  pub readonly sugar: Sugar,
+  pub readonly crystals: List<Crystal> = [],
+  // The stove's own clock, which runs on from one batch to the next.
+  pub readonly clock: Int,
+  // The ticks since the first dip.
+  pub readonly age: Int = 0,
+  // How many rows the string has been let down.
+  pub readonly depth: Int where 0 <= it <= travel = 0,
+  // How much heat the string has taken up, in ticks of warm syrup.
+  pub readonly soak: Int where 0 <= it <= soak_limit = 0,
+  // All the grains that have ever fallen, including those that have melted since.
+  pub readonly dropped: Int = 0,
+  habits: List<Habit> = [],
+  rng: Rng,
+}
+
+// A string starts with a few small crystals, as if it had been rolled in sugar.
+pub fn Batch.new(seed: Int, clock: Int = 0) -> Batch {
+  var batch = Batch { sugar: Sugar(), clock, rng: random.new(seed) }
+  for i in 0..7 {
+    column = if i % 2 == 0 { string_left - 1 } else { string_left + 2 }
+    batch.seed(site_at(column, 10 + 11 * i + batch.rng.below(5)), 0)
+  }
+
+  for _ in 0..4 {
+    batch.crystals = crystals_in(batch.sugar.grains)
+    batch.grow(batch.sugar.wet_sites(0), 0, 1.0, 0.6)
+  }
+
+  batch.crystals = crystals_in(batch.sugar.grains)
+  batch
+}
+
+pub fn Batch.temperature(self) -> F64 { heat.temperature_at(F64(@clock) * tick_seconds) }
+pub fn Batch.balance(self) -> F64 { heat.balance_for(@sugar.dissolved) }
+pub fn Batch.zone(self) -> Zone { heat.zone_of(@temperature(), @balance()) }
+
+// The first row that's under the surface. It's past the last row while the string is out.
+pub fn Batch.waterline(self) -> Int { travel - 8 - @depth }
+pub fn Batch.is_dipped(self) -> Bool { @waterline() < rows }
+pub fn Batch.is_hot_through(self) -> Bool { @soak == soak_limit }
+
+pub fn Batch.outline_of(self, crystal: Crystal) -> List<Point> {
+  @habits[crystal.id].outline(crystal.sites)
+}
+
+// Returns what fell from the string.
+pub fn Batch.tick(edit self, is_held_down: Bool) -> List<Crystal> {
+  @clock += 1
+  if is_held_down or @age > 0 { @age += 1 }
+  @depth = (@depth + if is_held_down { rows_a_tick } else { -rows_a_tick }).clamp(0, travel)
+
+  is_warm = @zone() == :warm
+  @soak = (@soak + if is_warm and @is_dipped() { 1 } else { -2 }).clamp(0, soak_limit)
+  if is_warm { @sugar.reclaim(@sugar.fallen.ceil_div(120)) }
+  if not @is_dipped() { return [] }
+
+  var fallen = List<Crystal>()
+  if is_warm { fallen = @melt() } else { @crystallize() }
+  @crystals = crystals_in(@sugar.grains)
+  fallen
+}
+
+fn Batch.crystallize(edit self) {
+  chill = (@balance() - @temperature()) / heat.cold_margin
+  wet = @sugar.wet_sites(@waterline())
+  if growing.seed_site(@sugar.grains, wet, chill, tick_seconds, edit @rng) is some(site) {
+    @seed(site, @waterline())
+  }
+
+  @grow(wet, @waterline(), chill, tick_seconds)
+}
+
+fn Batch.seed(edit self, site: Site, waterline: Int) {
+  if @sugar.seed(site, waterline) { @habits.push(Habit.random(site, edit @rng)) }
+}
+
+fn Batch.grow(edit self, wet: [Bool], waterline: Int, chill: F64, seconds: F64) {
+  var buds = List<Bud>()
+  for crystal in @crystals {
+    buds.append(growing.buds_for(crystal, @habits[crystal.id], wet, chill, seconds, edit @rng))
+  }
+
+  @sugar.grow(buds, waterline)
+}
+
+fn Batch.melt(edit self) -> List<Crystal> {
+  warmth = (@temperature() - @balance()) / 25.0
+  (waterline, rounding) = (@waterline(), @rng.float())
+  is_hot_through = @is_hot_through()
+  var sites = List<Site>()
+  for crystal in @crystals {
+    sites.append(
+      melting.rim_to_melt(crystal, @habits[crystal.id], waterline, warmth, tick_seconds, rounding)
+    )
+    if is_hot_through {
+      sites.append(melting.roots_to_melt(crystal, waterline, tick_seconds, edit @rng))
+    }
+  }
+
+  fallen = crystals_in(@sugar.melt(sites))
+  @dropped += fallen.sum(piece => piece.size())
+  fallen
+}

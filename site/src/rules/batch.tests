@@ -1,0 +1,122 @@
+import ./grid { column_of, row_of }
+import ./sugar { Grains }
+
+fn wait_until(edit batch: Batch, is_ready: fn(F64, F64) -> Bool) {
+  while not is_ready(batch.temperature(), batch.balance()) { _ = batch.tick(false) }
+}
+
+fn hold(edit batch: Batch, ticks: Int) {
+  for _ in 0..ticks { _ = batch.tick(true) }
+}
+
+// Dips through two cool spells, and waits in the air until the syrup is well warmed.
+fn crowded_batch(seed: Int) -> Batch {
+  var batch = Batch(seed)
+  for _ in 0..2 {
+    wait_until(edit batch, (temperature, balance) => temperature < balance)
+    while batch.temperature() < batch.balance() - 5.0 or batch.depth < travel {
+      hold(edit batch, 1)
+    }
+
+    wait_until(edit batch, (temperature, balance) => temperature > balance + 10.0)
+  }
+
+  batch
+}
+
+fn count_sized(batch: Batch, from: Int, to: Int) -> Int {
+  batch.crystals.count(crystal => from <= crystal.size() <= to)
+}
+
+test "nothing happens to a string in the air" {
+  var batch = Batch(1)
+  grains = batch.sugar.grains
+  for _ in 0..300 { expect batch.tick(false).is_empty() }
+  expect batch.sugar.grains == grains and batch.crystals.size == 7 and batch.age == 0
+}
+
+test "cool syrup only adds to the string, and warm syrup only takes from it" {
+  var batch = Batch(2), gained = 0, lost = 0
+  for _ in 0..240 {
+    (before, balance) = (batch.sugar.on_string(), batch.balance())
+    hold(edit batch, 1)
+    change = batch.sugar.on_string() - before
+    expect if batch.temperature() > balance { change <= 0 } else { change >= 0 }
+    gained += max(change, 0)
+    lost += max(-change, 0)
+  }
+
+  expect gained > 300 and lost > 300
+}
+
+test "a brief warm dip clears the tiny crystals and keeps the big ones" {
+  var batch = crowded_batch(each(1..4))
+  tiny = batch.crystals.filter(crystal => crystal.size() < 10).map(crystal => crystal.id)
+  big = batch.crystals.filter(crystal => crystal.size() > 60).map(crystal => crystal.id)
+  expect tiny.size > 20 and big.size > 3
+
+  hold(edit batch, 28)
+  expect not batch.crystals.any(crystal => tiny.has(crystal.id))
+  expect batch.crystals.count(crystal => big.has(crystal.id)) == big.size
+}
+
+test "a long warm dip drops the big crystals to the bottom, where they melt later" {
+  var batch = crowded_batch(each(1..4))
+  hold(edit batch, 75)
+  expect batch.dropped > 150 and count_sized(batch, 40, 6000) <= 1
+  expect 0 < batch.sugar.fallen < batch.dropped
+
+  for _ in 0..1200 { _ = batch.tick(false) }
+  expect batch.sugar.fallen == 0
+}
+
+test "dipping only the tip leaves the top of the string alone" {
+  var batch = Batch(3)
+  top = batch.sugar.grains[..site_at(0, 52)].list()
+  before = batch.sugar.on_string()
+  for _ in 0..100 { _ = batch.tick(batch.depth < 60) }
+  expect batch.sugar.grains[..site_at(0, 52)] == top and batch.sugar.on_string() > before
+}
+
+// A plain model of what the string holds, which sweeps the grid until it finds no more.
+fn held_count(grains: Grains) -> Int {
+  var held = Set<(Int, Int)>()
+  for row in 0..82 {
+    for column in 31..=32 { held.add((column, row)) }
+  }
+
+  loop {
+    known = held.size
+    for site, grain in grains {
+      if grain is none { continue }
+      (x, y) = (column_of(site), row_of(site))
+      if [(x - 1, y), (x + 1, y), (x, y - 1), (x, y + 1)].any(place => held.has(place)) {
+        held.add((x, y))
+      }
+    }
+
+    if held.size == known { return known - 2 * 82 }
+  }
+}
+
+// How long the button is held, and then how long it's let go, in ticks.
+data Press { down: Int where 0 <= it <= 150, up: Int where 0 <= it <= 60 }
+type Presses = List<Press> where it.size <= 4
+
+test "however the button is pressed, the crystals account for every grain" (
+  seed: u16,
+  presses: Presses,
+) {
+  set_time_limit(2m)
+  var batch = Batch(seed), fell = 0
+  for press in presses {
+    for tick in 0..press.down + press.up {
+      fell += batch.tick(tick < press.down).sum(piece => piece.size())
+      hanging = batch.crystals.sum(crystal => crystal.size())
+      expect batch.sugar.dissolved + hanging + batch.sugar.fallen == 6000
+    }
+
+    expect held_count(batch.sugar.grains) == batch.sugar.on_string()
+    expect batch.dropped == fell
+  }
+}
