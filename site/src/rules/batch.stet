@@ -17,7 +17,7 @@ pub const travel = 120
 const rows_a_tick = 12
 
 // How long the string can stay in warm syrup before it's hot through.
-pub const soak_limit = 32
+pub const soak_limit = 48
 
 pub type Batch {
   pub readonly sugar: Sugar,
@@ -30,8 +30,8 @@ pub type Batch {
   pub readonly depth: Int where 0 <= it <= travel = 0,
   // How much heat the string has taken up, in ticks of warm syrup.
   pub readonly soak: Int where 0 <= it <= soak_limit = 0,
-  // All the grains that have ever fallen, including those that have melted since.
-  pub readonly dropped: Int = 0,
+  // The grains in the biggest crystal that has fallen.
+  pub readonly worst_drop: Int = 0,
   habits: List<Habit> = [],
   rng: Rng,
 }
@@ -53,6 +53,7 @@ pub fn Batch.new(seed: Int, clock: Int = 0) -> Batch {
   batch
 }
 
+pub fn Batch.seconds(self) -> Int { @age / ticks_a_second }
 pub fn Batch.temperature(self) -> F64 { heat.temperature_at(F64(@clock) * tick_seconds) }
 pub fn Batch.balance(self) -> F64 { heat.balance_for(@sugar.dissolved) }
 pub fn Batch.zone(self) -> Zone { heat.zone_of(@temperature(), @balance()) }
@@ -121,6 +122,6 @@ fn Batch.melt(edit self) -> List<Crystal> {
   }
 
   fallen = crystals_in(@sugar.melt(sites))
-  @dropped += fallen.sum(piece => piece.size())
+  for piece in fallen { @worst_drop = max(@worst_drop, piece.size()) }
   fallen
 }

@@ -63,8 +63,8 @@ test "a brief warm dip clears the tiny crystals and keeps the big ones" {
 test "a long warm dip drops the big crystals to the bottom, where they melt later" {
   var batch = crowded_batch(each(1..4))
   hold(edit batch, 75)
-  expect batch.dropped > 150 and count_sized(batch, 40, 6000) <= 1
-  expect 0 < batch.sugar.fallen < batch.dropped
+  expect batch.worst_drop > 40 and count_sized(batch, 40, 6000) <= 1
+  expect batch.sugar.fallen > 100
 
   for _ in 0..1200 { _ = batch.tick(false) }
   expect batch.sugar.fallen == 0
@@ -108,15 +108,15 @@ test "however the button is pressed, the crystals account for every grain" (
   presses: Presses,
 ) {
   set_time_limit(2m)
-  var batch = Batch(seed), fell = 0
+  var batch = Batch(seed), worst_drop = 0
   for press in presses {
     for tick in 0..press.down + press.up {
-      fell += batch.tick(tick < press.down).sum(piece => piece.size())
+      for piece in batch.tick(tick < press.down) { worst_drop = max(worst_drop, piece.size()) }
       hanging = batch.crystals.sum(crystal => crystal.size())
       expect batch.sugar.dissolved + hanging + batch.sugar.fallen == 6000
     }
 
     expect held_count(batch.sugar.grains) == batch.sugar.on_string()
-    expect batch.dropped == fell
+    expect batch.worst_drop == worst_drop
   }
 }

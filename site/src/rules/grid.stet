@@ -30,6 +30,8 @@ pub fn is_edge(site: Site) -> Bool {
   column_of(site) == 0 or column_of(site) == columns - 1 or row_of(site) == rows - 1
 }
 
+pub fn is_beside_string(site: Site) -> Bool { neighbors(site).any(is_string) }
+
 // Two sites touch if they share a face. Sharing a corner isn't enough.
 pub spec fn touches(a: Site, b: Site) -> Bool {
   (column_of(a) - column_of(b)).abs() + (row_of(a) - row_of(b)).abs() == 1

@@ -2,12 +2,16 @@
 // `chill` is 0 at the balance, and 1 where the syrup turns cold.
 import random { Rng }
 import ./crystal { Crystal }
-import ./grid { Site, is_string, neighbors, site_count }
+import ./grid { Site, is_beside_string, is_string, neighbors, site_count }
 import ./habit { Habit }
 import ./sugar { Bud, Grains }
 
 // How many layers an open face gains in a second, at a chill of 1.
-const layers_a_second = 0.85
+const layers_a_second = 0.8
+
+// A crystal that was seeded on another is only frost, and stops growing at this size. If it grew
+// large, a brief warm dip could drop it by melting the small one that it stands on.
+const frost_size = 15
 
 // A crystal that's hemmed in stops growing, and doesn't squeeze out through a gap. So it's only
 // given sites within the layers that a crystal of its size could fill.
@@ -22,6 +26,8 @@ pub fn buds_for(
   seconds: F64,
   edit rng: Rng,
 ) -> List<Bud> {
+  if not is_beside_string(habit.seed) and crystal.size() >= frost_size { return [] }
+
   limit = outermost_layer(crystal.size())
   var room = List<Site>()
   for site in crystal.sites {

@@ -11,7 +11,7 @@ pub const face_count = 6
 data Face { normal: Point, pace: F64 }
 
 // The faces are in clockwise order. Each has a twin on the far side, which isn't listed.
-pub type Habit { seed: Point, faces: [Face; 3] }
+pub type Habit { pub readonly seed: Site, faces: [Face; 3] }
 
 pub fn Habit.random(seed: Site, edit rng: Rng) -> Habit {
   tilt = tau * rng.float()
@@ -22,7 +22,7 @@ pub fn Habit.random(seed: Site, edit rng: Rng) -> Habit {
     Face { normal: Point.at_angle(tilt + 1.2 - slant), pace: length },
     Face { normal: Point.at_angle(tilt + pi / 2.0), pace: 1.0 / length },
   ]
-  Habit { seed: center_of(seed), faces }
+  Habit { seed, faces }
 }
 
 // Where a site's middle is, measured from the top of the string.
@@ -32,7 +32,7 @@ pub fn center_of(site: Site) -> Point {
 
 // How many layers out from the seed a site is. Filling the inner layers first keeps faces flat.
 pub fn Habit.layer_of(self, site: Site) -> F64 {
-  offset = center_of(site) - @seed
+  offset = center_of(site) - center_of(@seed)
   var layer = 0.0
   for face in @faces {
     layer = max(layer, offset.dot(face.normal).abs() / face.pace)

@@ -2,15 +2,15 @@
 // the top of a swing. Warm syrup seeps along every seam, so a buried crystal melts too.
 import random { Rng }
 import ./crystal { Crystal }
-import ./grid { Site, is_string, neighbors, row_of }
+import ./grid { Site, is_beside_string, row_of }
 import ./habit { Habit }
 
 // Once the string is hot through, each grain against it has this chance a second of melting.
-const root_melt_rate = 3.0
+const root_melt_rate = 4.0
 
 // Every crystal loses a fixed amount and a share of its rim. That's soon all of a tiny one, and
 // hardly shows on a large one.
-fn grains_lost_a_second(size: Int) -> F64 { 13.0 + 0.9 * F64(size).sqrt() }
+fn grains_lost_a_second(size: Int) -> F64 { 21.0 + 0.7 * F64(size).sqrt() }
 
 // The outermost grains go first. `rounding` is from 0 to 1, and is the same for every crystal at
 // one moment, so that luck never lets a crystal outlast a bigger one.
@@ -33,7 +33,7 @@ pub fn rim_to_melt(
 pub fn roots_to_melt(crystal: Crystal, waterline: Int, seconds: F64, edit rng: Rng) -> List<Site> {
   var roots = List<Site>()
   for site in crystal.sites {
-    is_root = row_of(site) >= waterline and neighbors(site).any(is_string)
+    is_root = row_of(site) >= waterline and is_beside_string(site)
     if is_root and rng.chance(root_melt_rate * seconds) { roots.push(site) }
   }
 

@@ -1,0 +1,15 @@
+test "every order can be filled for three stars, with nothing but the button" {
+  set_time_limit(2m)
+  order = each(Order.all)
+  batch = cook(order, 1)
+  expect order.stars_for(texture_of(batch.crystals), batch.seconds(), batch.worst_drop) == 3
+}
+
+test "holding the button down for good never grows boulders" {
+  set_time_limit(2m)
+  var batch = Batch(each(1, 2))
+  for _ in 0..60 * ticks_a_second {
+    _ = batch.tick(true)
+    expect not Order.boulders.is_filled_by(texture_of(batch.crystals))
+  }
+}
