@@ -1,3 +1,27 @@
+import ./kitchen
+import ./stage { DipButton, Stage }
+
+// Space dips wherever the focus is, so that it still works after a click on some other button.
+// Enter presses those.
+fn press_key(event: KeyEvent) {
+  if event.key != " " { return }
+  event.prevent_default()
+  kitchen.hold(:key(event.key))
+}
+
+fn release_key(event: KeyEvent) {
+  if event.key == " " and kitchen.is_held_down { event.prevent_default() }
+  kitchen.let_go(:key(event.key))
+}
+
 view Page() {
-  <main class="flow narrow"><h1>"Dipping for Rock Candy"</h1></main>
+  <main class="kitchen dark" on.keydown={press_key(event)} on.keyup={release_key(event)}>
+    <Stage/>
+    <header class="masthead">
+      <h1><small>"Dipping for "</small>"Rock Candy"</h1>
+    </header>
+    <section class="controls" aria-label="The stove">
+      <DipButton/>
+    </section>
+  </main>
 }

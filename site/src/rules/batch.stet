@@ -1,12 +1,12 @@
 // One string's time over the pot, which moves on a tick at a time.
 import random { Rng }
 import ./crystal { Crystal, crystals_in }
+import ./gem { Gem }
 import ./grid { Site, rows, site_at, string_left }
 import ./growing
 import ./habit { Habit }
 import ./heat { Zone }
 import ./melting
-import ./point { Point }
 import ./sugar { Bud, Sugar }
 
 pub const ticks_a_second = 20
@@ -18,6 +18,9 @@ const rows_a_tick = 12
 
 // How long the string can stay in warm syrup before it's hot through.
 pub const soak_limit = 48
+
+// The first row that's under the surface. It's past the last row while the string is out.
+pub fn waterline_at(depth: Int) -> Int { travel - 8 - depth }
 
 pub type Batch {
   pub readonly sugar: Sugar,
@@ -58,14 +61,15 @@ pub fn Batch.temperature(self) -> F64 { heat.temperature_at(F64(@clock) * tick_s
 pub fn Batch.balance(self) -> F64 { heat.balance_for(@sugar.dissolved) }
 pub fn Batch.zone(self) -> Zone { heat.zone_of(@temperature(), @balance()) }
 
-// The first row that's under the surface. It's past the last row while the string is out.
-pub fn Batch.waterline(self) -> Int { travel - 8 - @depth }
+pub fn Batch.waterline(self) -> Int { waterline_at(@depth) }
 pub fn Batch.is_dipped(self) -> Bool { @waterline() < rows }
 pub fn Batch.is_hot_through(self) -> Bool { @soak == soak_limit }
 
-pub fn Batch.outline_of(self, crystal: Crystal) -> List<Point> {
-  @habits[crystal.id].outline(crystal.sites)
+pub fn Batch.gem_of(self, crystal: Crystal) -> Gem {
+  Gem { size: crystal.size(), corners: @habits[crystal.id].outline(crystal.sites) }
 }
+
+pub fn Batch.gems(self) -> List<Gem> { @crystals.map(crystal => @gem_of(crystal)) }
 
 // Returns what fell from the string.
 pub fn Batch.tick(edit self, is_held_down: Bool) -> List<Crystal> {

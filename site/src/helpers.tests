@@ -1,0 +1,19 @@
+import test_tabs { BrowserTab, css, open_tab, wait }
+
+pub const stage = css("canvas.stage")
+pub const dip = "Hold to dip"
+
+// The stove ticks at its own rate, so a few frames a second play the same game.
+pub fn open_kitchen() -> BrowserTab {
+  tab = open_tab("/")
+  tab.set_frame_rate(5)
+  tab
+}
+
+pub fn is_dipped(tab: BrowserTab) -> Bool { tab.name_of(stage) == "A string in a pot of syrup" }
+
+pub fn dip_for(tab: BrowserTab, time: Duration) {
+  tab.key_down("space")
+  wait(time)
+  tab.key_up("space")
+}

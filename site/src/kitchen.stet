@@ -1,0 +1,37 @@
+// The batch that's on the stove, and the button that dips it.
+import ./rules/batch { Batch, tick_seconds }
+
+// Something that can hold the string down.
+pub type Grip = pointer(Int) | key(Text)
+
+pub var batch = Batch(Random.below(1_000_000))
+
+// The string stays down until the last finger or key lets go.
+var grips = Set<Grip>()
+pub live is_held_down = not @grips.is_empty()
+
+pub fn hold(grip: Grip) { @grips.add(grip) }
+pub fn let_go(grip: Grip) { @grips.swap_remove(grip) }
+
+// A key or a button that's let go in another window is never reported.
+task let_go_on_leaving {
+  loop {
+    await Window.wait_for(["blur"])
+    @grips = Set<Grip>()
+  }
+}
+
+task run_stove {
+  var last_frame = await Window.next_frame(), owed = 0.0
+  loop {
+    now = await Window.next_frame()
+
+    // A hidden tab gets no frames, so a long gap counts as a short one.
+    owed += min(now - last_frame, 250.0) / 1000.0
+    last_frame = now
+    while owed >= tick_seconds {
+      owed -= tick_seconds
+      _ = @batch.tick(@is_held_down)
+    }
+  }
+}

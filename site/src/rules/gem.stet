@@ -1,0 +1,16 @@
+// A gem is all that's needed to draw a crystal, whether it's on the string or on the shelf.
+import ./point { Point }
+
+// The corners are in clockwise order, and are measured in sites from the top of the string.
+pub data Gem { size: Int, corners: List<Point> } where corners.size >= 3
+
+pub fn Gem.center(self) -> Point {
+  var total = Point {}
+  for corner in @corners { total += corner }
+  total / F64(@corners.size)
+}
+
+pub fn Gem.radius(self) -> F64 {
+  center = @center()
+  @corners.sum(corner => (corner - center).length()) / F64(@corners.size)
+}

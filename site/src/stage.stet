@@ -1,0 +1,53 @@
+// The picture of the kitchen, and the button under it. Pressing on either dips the string.
+import browser
+import icons { Icon }
+import ./kitchen
+import ./picture/scene
+
+fn press(event: PointerEvent) {
+  if event.button == 0 { kitchen.hold(:pointer(event.id)) }
+}
+
+fn release(event: PointerEvent) { kitchen.let_go(:pointer(event.id)) }
+
+fn animate(canvas: HTMLCanvasElement) {
+  pen = canvas.get_context("2d") else return
+  loop {
+    _ = await Window.next_frame()
+    scene.draw_scene(pen, kitchen.batch, 40.0)
+  }
+}
+
+// The empty handlers for moves make each element follow a pointer that slides off it.
+pub view Stage() {
+  <canvas
+    class="stage"
+    role="img"
+    aria-label="A string {if kitchen.batch.is_dipped() { "in" } else { "over" }} a pot of syrup"
+    on.mount={await animate(element)}
+    on.pointerdown={press(event)}
+    on.pointermove={}
+    on.pointerup={release(event)}
+    on.pointercancel={release(event)}
+    on.contextmenu.prevent={}
+  ></canvas>
+}
+
+pub view DipButton() {
+  <button
+    id="dip"
+    class="dip"
+    aria-label="Hold to dip"
+    aria-pressed={kitchen.is_held_down}
+    on.pointerdown={press(event)}
+    on.pointermove={}
+    on.pointerup={release(event)}
+    on.pointercancel={release(event)}
+    on.contextmenu.prevent={}
+    on.keydown.enter.prevent={kitchen.hold(:key(event.key))}
+  >
+    <Icon name={icons.arrow_down_to_line}/>
+    "Hold to dip"
+    <kbd>"Space"</kbd>
+  </button>
+}

@@ -1,0 +1,89 @@
+import test_tabs { BrowserTab, TestColor, wait }
+import ./helpers { dip, dip_for, is_dipped, open_kitchen, stage }
+
+with test_tabs
+
+test "the string is down for as long as Space is held" {
+  tab = open_kitchen()
+  expect not is_dipped(tab)
+  tab.key_down("space")
+  wait(2s)
+  expect is_dipped(tab) and tab.attribute(dip, "aria-pressed") == "true"
+  tab.key_up("space")
+  wait(1s)
+  expect not is_dipped(tab) and tab.attribute(dip, "aria-pressed") == "false"
+}
+
+test "Enter holds the button too" {
+  tab = open_kitchen()
+  tab.focus(dip)
+  tab.key_down("enter")
+  wait(1s)
+  expect is_dipped(tab)
+  tab.key_up("enter")
+  wait(1s)
+  expect not is_dipped(tab)
+}
+
+test "a press on the button or the picture ends when it's let go, even somewhere else" {
+  tab = open_kitchen()
+  target = each(dip, stage)
+  tab.hover(target)
+  tab.pointer_down()
+  wait(1s)
+  tab.point_at(stage, 60.0, 70.0)
+  expect is_dipped(tab)
+  tab.pointer_up()
+  wait(1s)
+  expect not is_dipped(tab)
+}
+
+test "the string stays down until the last finger or key lets go" {
+  tab = open_kitchen()
+  tab.finger_down(dip, 20.0, 20.0)
+  dip_for(tab, 1s)
+  wait(1s)
+  expect is_dipped(tab)
+  tab.cancel_touch()
+  wait(1s)
+  expect not is_dipped(tab)
+}
+
+test "leaving the tab lifts the string" {
+  tab = open_kitchen()
+  tab.key_down("space")
+  wait(1s)
+  tab.hide()
+  tab.show()
+  wait(1s)
+  expect not is_dipped(tab)
+}
+
+test "the syrup is drawn green, then blue, then red, as it cools and warms" {
+  tab = open_kitchen()
+  wait(1.4s)
+  cool = tab.color_at(stage, 550.0, 410.0)
+  wait(2.6s)
+  cold = tab.color_at(stage, 550.0, 410.0)
+  wait(6s)
+  warm = tab.color_at(stage, 550.0, 410.0)
+  expect cool.g > cool.b > cool.r and cold.b > cold.g > cold.r and warm.r > 2 * warm.b
+}
+
+// Honey is much redder than the wall behind it, or than cool syrup.
+fn is_honey(color: TestColor) -> Bool { color.a > 200 and color.r > color.b + 40 }
+
+// How many of ten points down the side of the string show candy.
+fn candy_below(tab: BrowserTab, top: F64) -> Int {
+  List.filled_by(10, i => tab.color_at(stage, 649.0, top + 20.0 * F64(i))).count(is_honey)
+}
+
+test "the candy is drawn in the pot while it's dipped, and over it afterward" {
+  tab = open_kitchen()
+  tab.key_down("space")
+  wait(6s)
+  expect candy_below(tab, 430.0) >= 5 and candy_below(tab, 87.0) == 0
+  tab.key_up("space")
+  wait(0.8s)
+  expect candy_below(tab, 430.0) == 0 and candy_below(tab, 87.0) >= 5
+}
