@@ -1,10 +1,12 @@
 // The batch that's on the stove, and the button that dips it.
+import ./picture/motion { Motion }
 import ./rules/batch { Batch, tick_seconds }
 
 // Something that can hold the string down.
 pub type Grip = pointer(Int) | key(Text)
 
 pub var batch = Batch(Random.below(1_000_000))
+pub var motion = Motion(@batch)
 
 // The string stays down until the last finger or key lets go.
 var grips = Set<Grip>()
@@ -27,11 +29,19 @@ task run_stove {
     now = await Window.next_frame()
 
     // A hidden tab gets no frames, so a long gap counts as a short one.
-    owed += min(now - last_frame, 250.0) / 1000.0
+    seconds = min(now - last_frame, 250.0) / 1000.0
     last_frame = now
+    owed += seconds
     while owed >= tick_seconds {
       owed -= tick_seconds
-      _ = @batch.tick(@is_held_down)
+      tick()
     }
+
+    @motion.advance(@batch, seconds)
   }
+}
+
+fn tick() {
+  fallen = @batch.tick(@is_held_down)
+  @motion.follow(@batch, fallen)
 }

@@ -1,14 +1,16 @@
 // Puts the whole kitchen together.
 import browser
-import ../rules/batch { Batch, soak_limit, tick_seconds }
+import ../rules/batch { Batch }
 import ../rules/heat
+import ../rules/point { Point }
 import ./candy
 import ./layout
-import ./pen { Pen, clear_to_fit }
+import ./motion { Motion, puff_seconds }
+import ./pen { Pen, clear_to_fit, draw_glow, hsl, trace_circle }
 import ./pot
 import ./room
 
-pub fn draw_scene(pen: Pen, batch: Batch, hue: F64) {
+pub fn draw_scene(pen: Pen, batch: Batch, motion: Motion, hue: F64) {
   size = clear_to_fit(pen)
   scale = min(size.x / layout.width, size.y / layout.height)
   if scale <= 0.0 { return }
@@ -16,30 +18,56 @@ pub fn draw_scene(pen: Pen, batch: Batch, hue: F64) {
   pen.scale(scale, scale)
 
   reach = size.x / scale / 2.0
-  seconds = F64(batch.clock) * tick_seconds
-  warmth = (batch.temperature() - heat.coldest) / (heat.hottest - heat.coldest)
+  seconds = motion.seconds
   excess = batch.temperature() - batch.balance()
+  swell = 0.8 + 2.6 * motion.stir
   room.draw_room(pen, reach)
-  pot.draw_stove(pen, warmth, seconds)
-  pot.draw_syrup(pen, excess, 0.8, seconds)
+  pot.draw_stove(pen, heat.share_of_scale(batch.temperature()), seconds)
+  pot.draw_syrup(pen, excess, swell, seconds)
   pot.draw_simmer(pen, min(excess / 12.0, 1.0), seconds)
-  draw_hanging(pen, batch, hue, seconds)
-  pot.draw_glass(pen, excess, 0.8, seconds)
-  room.draw_rail(pen, reach, F64(batch.depth))
+  draw_heap(pen, motion, hue)
+  draw_hanging(pen, batch, motion, hue)
+  draw_puffs(pen, motion)
+  pot.draw_glass(pen, excess, swell, seconds)
+  room.draw_rail(pen, reach, motion.depth)
 }
 
-fn draw_hanging(pen: Pen, batch: Batch, hue: F64, seconds: F64) {
-  top = layout.string_top(F64(batch.depth))
+fn draw_hanging(pen: Pen, batch: Batch, motion: Motion, hue: F64) {
+  drop = layout.string_top(motion.depth) - layout.rail_y
+
+  // The string sways after it has moved, and shivers when it's about to lose its grip.
+  sway = (0.6 + 3.5 * motion.stir) * (motion.seconds * 4.0).sin()
+  shiver = if batch.is_slipping() { 1.6 * (motion.seconds * 55.0).sin() } else { 0.0 }
   pen.save()
-  pen.translate(0, top)
+  pen.translate(0, layout.rail_y)
+  pen.rotate((sway + shiver) / (drop + 120.0))
+  pen.translate(0, drop)
   pen.scale(layout.site_size, layout.site_size)
-  candy.draw_string(
-    pen,
-    (layout.rail_y - top) / layout.site_size,
-    F64(batch.soak) / F64(soak_limit),
-  )
-  gems = batch.gems()
-  candy.draw_gems(pen, gems, hue, seconds)
-  candy.draw_glints(pen, gems, seconds)
+  draw_glow(pen, Point { y: 46.0 }, 66.0, hue, min(F64(batch.sugar.on_string()) / 5000.0, 0.34))
+  candy.draw_string(pen, -drop / layout.site_size, batch.soak_share())
+  gems = motion.gems()
+  candy.draw_gems(pen, gems, hue, motion.seconds)
+  candy.draw_glints(pen, gems, motion.seconds)
   pen.restore()
+}
+
+fn draw_heap(pen: Pen, motion: Motion, hue: F64) {
+  for shard in motion.heap.shards {
+    pen.save()
+    pen.translate(shard.position.x, shard.position.y)
+    pen.rotate(shard.angle)
+    pen.scale(shard.scale(), shard.scale())
+    candy.draw_gem(pen, shard.gem, hue, Point.at_angle(-2.2 - shard.angle))
+    pen.restore()
+  }
+}
+
+fn draw_puffs(pen: Pen, motion: Motion) {
+  pen.line_width = 1.2
+  for puff in motion.puffs {
+    progress = puff.age / puff_seconds
+    pen.stroke_style = hsl(40.0, 100.0, 92.0, 0.8 * (1.0 - progress))
+    trace_circle(pen, puff.position - Point { y: 16.0 * progress }, 2.0 + 6.0 * progress)
+    pen.stroke()
+  }
 }

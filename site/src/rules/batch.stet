@@ -15,9 +15,10 @@ pub const tick_seconds = 1.0 / F64(ticks_a_second)
 // The string travels this many rows between its hook and the bottom of a dip, in half a second.
 pub const travel = 120
 const rows_a_tick = 12
+pub const rows_a_second = F64(rows_a_tick * ticks_a_second)
 
 // How long the string can stay in warm syrup before it's hot through.
-pub const soak_limit = 48
+const soak_limit = 48
 
 // The first row that's under the surface. It's past the last row while the string is out.
 pub fn waterline_at(depth: Int) -> Int { travel - 8 - depth }
@@ -63,7 +64,12 @@ pub fn Batch.zone(self) -> Zone { heat.zone_of(@temperature(), @balance()) }
 
 pub fn Batch.waterline(self) -> Int { waterline_at(@depth) }
 pub fn Batch.is_dipped(self) -> Bool { @waterline() < rows }
-pub fn Batch.is_hot_through(self) -> Bool { @soak == soak_limit }
+pub fn Batch.soak_share(self) -> F64 { F64(@soak) / F64(soak_limit) }
+
+// Whether it's time to lift. This leaves a moment to react before the string is hot through.
+pub fn Batch.is_slipping(self) -> Bool {
+  @soak_share() >= 0.6 and @is_dipped() and @zone() == :warm
+}
 
 pub fn Batch.gem_of(self, crystal: Crystal) -> Gem {
   Gem { size: crystal.size(), corners: @habits[crystal.id].outline(crystal.sites) }
@@ -114,7 +120,7 @@ fn Batch.grow(edit self, wet: [Bool], waterline: Int, chill: F64, seconds: F64) 
 fn Batch.melt(edit self) -> List<Crystal> {
   warmth = (@temperature() - @balance()) / 25.0
   (waterline, rounding) = (@waterline(), @rng.float())
-  is_hot_through = @is_hot_through()
+  is_hot_through = @soak == soak_limit
   var sites = List<Site>()
   for crystal in @crystals {
     sites.append(

@@ -2,8 +2,8 @@
 import math { tau }
 import ./sugar { total_grains }
 
-pub const coldest = 28.0
-pub const hottest = 94.0
+const coldest = 28.0
+const hottest = 94.0
 
 // This far below the balance, new crystals come in showers.
 pub const cold_margin = 19.0
@@ -16,6 +16,9 @@ pub type Zone = cold | cool | warm
 pub fn temperature_at(seconds: F64) -> F64 {
   61.0 - 28.0 * (tau * (seconds - 1.0) / swing_seconds).sin() + 4.0 * (seconds / 5.0).sin()
 }
+
+// Where a temperature lies on the thermometer, from 0 to 1.
+pub fn share_of_scale(temperature: F64) -> F64 { (temperature - coldest) / (hottest - coldest) }
 
 // The temperature at which crystals neither grow nor melt. Thinner syrup has to be cooler before it
 // gives up any sugar.

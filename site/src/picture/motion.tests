@@ -1,0 +1,34 @@
+test "the picture has the batch's crystals on the string, and its fallen sugar in the heap" {
+  var batch = Batch(each(1, 2)), most_fallen = 0
+  var motion = Motion(batch)
+  for tick in 0..720 {
+    // Sitting out the first warm spell leaves crystals that are big enough to drop in the second.
+    fallen = batch.tick(tick < 130 or tick > 260)
+    motion.follow(batch, fallen)
+    motion.advance(batch, tick_seconds)
+    expect motion.gems().sum(gem => gem.size) == batch.sugar.on_string()
+    expect motion.heap.grains() == batch.sugar.fallen
+    expect motion.heap.shards.all(
+      shard => shard.position.x.abs() < layout.pot_radius and shard.position.y < layout.floor_y
+    )
+    most_fallen = max(most_fallen, batch.sugar.fallen)
+  }
+
+  expect most_fallen > 50
+}
+
+test "once the string is out, the picture settles on the true outlines" {
+  var batch = Batch(1)
+  var motion = Motion(batch)
+  for tick in 0..160 {
+    fallen = batch.tick(tick < 100)
+    motion.follow(batch, fallen)
+    motion.advance(batch, tick_seconds)
+  }
+
+  shown = motion.gems()
+  expect motion.depth == 0.0 and shown.size == batch.crystals.size
+  for i, gem in batch.gems() {
+    expect (gem.corners[0] - shown[i].corners[0]).length() < 0.01
+  }
+}
