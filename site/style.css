@@ -11,7 +11,7 @@
   --cream: #fbf1dc;
   --faint: #c3b2cf;
   --gold: #ffcb61;
-  --cold: #9fdcff;
+  --cold: #9fcbff;
   --cool: #6fe3b4;
   --warm: #ff9470;
 }

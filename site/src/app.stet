@@ -1,3 +1,4 @@
+import ./gauges { Ledger, Thermometer }
 import ./kitchen
 import ./stage { DipButton, Stage }
 
@@ -21,7 +22,9 @@ view Page() {
       <h1><small>"Dipping for "</small>"Rock Candy"</h1>
     </header>
     <section class="controls" aria-label="The stove">
+      <Thermometer/>
       <DipButton/>
     </section>
+    <Ledger/>
   </main>
 }

@@ -17,3 +17,14 @@ pub fn dip_for(tab: BrowserTab, time: Duration) {
   wait(time)
   tab.key_up("space")
 }
+
+// The number that a text such as "1,204 / 1,000" starts with.
+pub fn leading_number(text: Str) -> Int {
+  (word, _) = text.cut(' ')
+  word.replace(",", "").to_int() else panic("{text} doesn't start with a number")
+}
+
+// The grains in the syrup, on the string and at the bottom.
+pub fn ledger(tab: BrowserTab) -> List<Int> {
+  tab.texts(css(".ledger dd")).map(text => leading_number(text))
+}

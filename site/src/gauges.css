@@ -1,0 +1,29 @@
+.reading { display: flex; align-items: center; justify-content: space-between; gap: 0.5rem }
+
+.zone { font-size: 1.15rem; font-variant-numeric: tabular-nums; white-space: nowrap }
+.zone[data-zone="cold"] { color: var(--cold) }
+.zone[data-zone="cool"] { color: var(--cool) }
+.zone[data-zone="warm"] { color: var(--warm) }
+
+.soak { display: flex; align-items: center; gap: 0.5rem; font-size: 0.8rem; font-weight: 400; color: var(--faint); white-space: nowrap }
+.soak meter { width: 4.2rem }
+
+.forecast { display: block; width: 100%; height: clamp(4.2rem, 12dvh, 6rem); border-radius: 10px }
+
+.advice { margin: 0; padding: 0.15rem 0; border-radius: 8px; font-size: 0.92rem; text-align: center }
+.advice.urgent { background: #c92a2a; color: #fff; font-weight: 700 }
+
+.ledger { grid-area: ledger; padding: 0.8rem 0.9rem; border: 1px solid var(--line); border-radius: 18px; background: var(--panel) }
+.ledger h2 { margin: 0 0 0.5rem; font: 400 0.85rem var(--font-sans); letter-spacing: 0; color: var(--faint) }
+
+.in-syrup { --share: #b9a2e8 }
+.on-string { --share: var(--gold) }
+.at-bottom { --share: var(--warm) }
+
+.shares { display: flex; height: 0.55rem; overflow: hidden; border-radius: 1rem }
+.shares i { background: var(--share) }
+
+.ledger dl { display: grid; grid-template-columns: repeat(3, 1fr); gap: 0.3rem; margin: 0.5rem 0 0 }
+.ledger dl div { display: flex; flex-direction: column-reverse }
+.ledger dd { margin: 0; font-size: 1.1rem; font-weight: 700; font-variant-numeric: tabular-nums; color: var(--share) }
+.ledger dt { font-size: 0.78rem; color: var(--faint) }
