@@ -21,11 +21,7 @@ body { background: var(--wall) }
 /* The picture fills the window, and the other parts stand to each side of the pot. */
 .kitchen {
   display: grid;
-  grid-template:
-    "masthead . shelf" auto
-    "ticket . shelf" 1fr
-    "ledger . controls" auto
-    / minmax(17rem, 21rem) minmax(18rem, 34rem) minmax(17rem, 21rem);
+  grid-template: minmax(0, 1fr) / minmax(17rem, 21rem) minmax(14rem, 34rem) minmax(17rem, 21rem);
   justify-content: center;
   gap: 0.9rem;
   position: relative;
@@ -40,7 +36,11 @@ body { background: var(--wall) }
   user-select: none;
 }
 
-.kitchen > :where(header, section) { position: relative; min-width: 0 }
+.side { display: flex; flex-direction: column; gap: 0.9rem; position: relative; min-width: 0 }
+.side.right { grid-column: 3 }
+.side > :last-child { margin-top: auto }
+
+h2 { font-family: var(--font-heading) }
 
 .stage {
   position: absolute;
@@ -52,12 +52,11 @@ body { background: var(--wall) }
   -webkit-tap-highlight-color: transparent;
 }
 
-.masthead { grid-area: masthead; display: flex; align-items: end; justify-content: space-between }
+.masthead { display: flex; align-items: end; justify-content: space-between }
 .masthead h1 { margin: 0; font-size: 2.2rem; line-height: 1; color: var(--gold); white-space: nowrap }
 .masthead small { display: block; font-size: 1.05rem; font-style: italic; font-weight: 400; color: var(--faint) }
 
 .controls {
-  grid-area: controls;
   display: grid;
   gap: 0.6rem;
   padding: 0.9rem;

@@ -1,6 +1,7 @@
 import ./gauges { Ledger, Thermometer }
 import ./kitchen
 import ./stage { DipButton, Stage }
+import ./ticket { Ticket }
 
 // Space dips wherever the focus is, so that it still works after a click on some other button.
 // Enter presses those.
@@ -18,13 +19,18 @@ fn release_key(event: KeyEvent) {
 view Page() {
   <main class="kitchen dark" on.keydown={press_key(event)} on.keyup={release_key(event)}>
     <Stage/>
-    <header class="masthead">
-      <h1><small>"Dipping for "</small>"Rock Candy"</h1>
-    </header>
-    <section class="controls" aria-label="The stove">
-      <Thermometer/>
-      <DipButton/>
-    </section>
-    <Ledger/>
+    <div class="side left">
+      <header class="masthead">
+        <h1><small>"Dipping for "</small>"Rock Candy"</h1>
+      </header>
+      <Ticket/>
+      <Ledger/>
+    </div>
+    <div class="side right">
+      <section class="controls" aria-label="The stove">
+        <Thermometer/>
+        <DipButton/>
+      </section>
+    </div>
   </main>
 }

@@ -13,7 +13,7 @@
 .advice { margin: 0; padding: 0.15rem 0; border-radius: 8px; font-size: 0.92rem; text-align: center }
 .advice.urgent { background: #c92a2a; color: #fff; font-weight: 700 }
 
-.ledger { grid-area: ledger; padding: 0.8rem 0.9rem; border: 1px solid var(--line); border-radius: 18px; background: var(--panel) }
+.ledger { padding: 0.8rem 0.9rem; border: 1px solid var(--line); border-radius: 18px; background: var(--panel) }
 .ledger h2 { margin: 0 0 0.5rem; font: 400 0.85rem var(--font-sans); letter-spacing: 0; color: var(--faint) }
 
 .in-syrup { --share: #b9a2e8 }

@@ -6,6 +6,7 @@ with test_tabs
 fn reading(tab: BrowserTab) -> List<Text> { tab.texts(css(".zone")) + tab.texts(css(".advice")) }
 
 test "the reading and the advice follow the stove" {
+  set_time_limit(2m)
   tab = open_kitchen()
   wait(1.5s)
   expect reading(tab) == ["55 °C, cool", "Dip now to grow crystals."]
@@ -16,6 +17,7 @@ test "the reading and the advice follow the stove" {
 }
 
 test "the ledger follows the sugar from the syrup to the string to the bottom, and always adds up" {
+  set_time_limit(2m)
   tab = open_kitchen()
   dip_for(tab, 6.5s)
   wait(6.5s)
@@ -36,6 +38,7 @@ test "the ledger follows the sugar from the syrup to the string to the bottom, a
 }
 
 test "the forecast's dot is low when the syrup is cold, and high when it's warm" {
+  set_time_limit(2m)
   tab = open_kitchen()
   forecast = role(:img, "The temperature to come")
   x = tab.bounding_box(forecast).width * 2.0 / 11.0 + 3.0

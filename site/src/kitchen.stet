@@ -1,12 +1,26 @@
 // The batch that's on the stove, and the button that dips it.
 import ./picture/motion { Motion }
 import ./rules/batch { Batch, tick_seconds }
+import ./rules/order { Order }
+import ./rules/texture { texture_of }
 
 // Something that can hold the string down.
 pub type Grip = pointer(Int) | key(Text)
 
-pub var batch = Batch(Random.below(1_000_000))
+pub var order = Order.first_taste
+pub var batch = fresh_batch(0)
 pub var motion = Motion(@batch)
+pub live texture = texture_of(@batch.crystals)
+pub live stars = @order.stars_for(@texture, @batch.seconds(), @batch.worst_drop)
+
+fn fresh_batch(clock: Int) -> Batch { Batch(Random.below(1_000_000), clock: clock) }
+
+// Hangs a new string over a full pot.
+pub fn start(order: Order) {
+  @order = order
+  @batch = fresh_batch(@batch.clock)
+  @motion = Motion(@batch)
+}
 
 // The string stays down until the last finger or key lets go.
 var grips = Set<Grip>()

@@ -14,7 +14,7 @@ fn animate(canvas: HTMLCanvasElement) {
   pen = canvas.get_context("2d") else return
   loop {
     _ = await Window.next_frame()
-    scene.draw_scene(pen, kitchen.batch, kitchen.motion, 40.0)
+    scene.draw_scene(pen, kitchen.batch, kitchen.motion, kitchen.order.flavor.hue)
   }
 }
 

@@ -1,6 +1,6 @@
 // A candy maker who fills each order by a rule of thumb, with the same one button as the player.
-// That makes the sample on each ticket, and shows that every order can be filled.
-import ./batch { Batch, ticks_a_second, travel }
+// That grows the sample on each ticket, and shows that every order can be filled.
+import ./batch { Batch, travel }
 import ./order { Order }
 import ./texture { texture_of }
 
@@ -23,22 +23,23 @@ table recipe_for(order: Order) -> Recipe {
   :solitaire                           => Recipe { clearing: 32 }
 }
 
-// Works until the order is filled and the string is out of the pot, or gives up after four minutes.
-pub fn cook(order: Order, seed: Int) -> Batch {
-  recipe = recipe_for(order)
-  var batch = Batch(seed), cleared = 0
-  for _ in 0..240 * ticks_a_second {
-    texture = texture_of(batch.crystals)
-    is_filled = order.is_filled_by(texture)
-    if is_filled and not batch.is_dipped() { break }
+pub type Cook { order: Order, pub readonly batch: Batch, cleared: Int = 0 }
 
-    chill = batch.balance() - batch.temperature()
-    if chill > 0.0 { cleared = 0 }
-    grows = chill >= recipe.least_chill and batch.depth < recipe.depth
-    clears = chill < -10.0 and cleared < recipe.clearing and texture.large < recipe.enough_large
-    if clears { cleared += 1 }
-    _ = batch.tick(not is_filled and (grows or clears))
-  }
+pub fn Cook.new(order: Order) -> Cook { Cook { order, batch: Batch(1) } }
 
-  batch
+pub fn Cook.is_done(self) -> Bool {
+  not @batch.is_dipped() and @order.is_filled_by(texture_of(@batch.crystals))
+}
+
+// Works for one tick, unless the order is done.
+pub fn Cook.work(edit self) {
+  if @is_done() { return }
+  recipe = recipe_for(@order)
+  texture = texture_of(@batch.crystals)
+  chill = @batch.balance() - @batch.temperature()
+  if chill > 0.0 { @cleared = 0 }
+  grows = chill >= recipe.least_chill and @batch.depth < recipe.depth
+  clears = chill < -10.0 and @cleared < recipe.clearing and texture.large < recipe.enough_large
+  if clears { @cleared += 1 }
+  _ = @batch.tick((grows or clears) and not @order.is_filled_by(texture))
 }

@@ -1,7 +1,12 @@
+import ./batch { ticks_a_second }
+
 test "every order can be filled for three stars, with nothing but the button" {
   set_time_limit(2m)
   order = each(Order.all)
-  batch = cook(order, 1)
+  var cook = Cook(order)
+  for _ in 0..120 * ticks_a_second { cook.work() }
+  expect cook.is_done()
+  batch = cook.batch
   expect order.stars_for(texture_of(batch.crystals), batch.seconds(), batch.worst_drop) == 3
 }
 

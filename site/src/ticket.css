@@ -1,0 +1,34 @@
+.ticket {
+  display: grid;
+  gap: 0.6rem;
+  padding: 1rem 1rem 1.3rem;
+  border-radius: 6px 6px 0 0;
+  background: var(--cream);
+  color: #35203a;
+  --pencil: #6d5668;
+  /* The bottom edge is torn off a pad. */
+  mask: conic-gradient(from -45deg at bottom, #0000, #000 1deg 89deg, #0000 90deg) 50% / 14px 100%;
+}
+
+.ticket p, .ticket ul { margin: 0; padding: 0; list-style: none }
+.ticket small { color: var(--pencil) }
+
+header { display: flex; justify-content: space-between; gap: 0.7rem }
+h2 { margin: 0.1rem 0 0.3rem; font-size: 1.6rem; line-height: 1.1 }
+blockquote { margin: 0; padding: 0; border: 0; color: inherit; font: italic 1rem/1.25 var(--font-heading) }
+cite { display: block; margin-top: 0.25rem; font: 0.8rem var(--font-sans); color: var(--pencil) }
+canvas { flex: none; width: 5.4rem; height: 8.4rem; border-radius: 8px; background: var(--wall) }
+
+.wishes li { display: flex; align-items: center; gap: 0.45rem; margin: 0; padding: 0.35rem 0; border-top: 1px dashed #35203a40 }
+.wishes li:last-child { border-bottom: 1px dashed #35203a40 }
+.wishes b { margin-left: auto; font-size: 1.1rem; font-variant-numeric: tabular-nums }
+.mark { display: flex; color: var(--pencil) }
+.met .mark, .met b { color: #12733f }
+
+.sizes { font-size: 0.75rem; color: var(--pencil) }
+.tip { display: flex; gap: 0.45rem; font-size: 0.88rem; line-height: 1.3 }
+.tip :global(svg) { flex: none; color: #a8620a }
+
+.bonuses { display: flex; flex-wrap: wrap; justify-content: space-between; gap: 0 0.5rem; font-size: 0.8rem; font-variant-numeric: tabular-nums; color: #8a4f05 }
+.bonuses li { margin: 0 }
+.bonuses .lost { color: var(--pencil); text-decoration: line-through }

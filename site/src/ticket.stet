@@ -1,0 +1,62 @@
+// The order that's being filled, and how close the string is to it.
+import browser
+import icons { Icon }
+import ./kitchen
+import ./picture/portrait
+import ./rules/order { Order, Wish, wishes_of }
+import ./rules/recipe { Cook }
+import ./rules/texture { large_from, tiny_below }
+import ./words
+
+const sample_ticks_a_frame = 5
+
+// The sample is real candy, which grows in time-lapse when its ticket comes up.
+fn grow_sample(canvas: HTMLCanvasElement, order: Order) {
+  pen = canvas.get_context("2d") else return
+  var cook = Cook(order)
+  while not cook.is_done() {
+    _ = await Window.next_frame()
+    for _ in 0..sample_ticks_a_frame { cook.work() }
+    portrait.draw_portrait(pen, cook.batch.gems(), order.flavor.hue, 0.0)
+  }
+}
+
+pub view Ticket() {
+  <section class="ticket light" aria-label="The order">
+    <Request key={kitchen.order} order={kitchen.order}/>
+  </section>
+}
+
+view Request(order: Order) {
+  <header>
+    <div>
+      <small>"Order {Int(order) + 1} of {Order.all.size} · {order.flavor.label}"</small>
+      <h2>{order.title}</h2>
+      <blockquote>"“{words.request_of(order)}”" <cite>{words.customer_of(order)}</cite></blockquote>
+    </div>
+    <canvas role="img" aria-label="A sample" on.mount={await grow_sample(element, order)}></canvas>
+  </header>
+  <ul class="wishes">
+    for i, wish in wishes_of(order) key i { <WishRow wish={wish}/> }
+  </ul>
+  <p class="sizes">"Tiny is under {tiny_below} grains. Large is {large_from} or more."</p>
+  <p class="tip"><Icon name={icons.lightbulb}/>{words.tip_for(order)}</p>
+  <ul class="bonuses" aria-label="Extra stars">
+    <li class.lost={kitchen.batch.seconds() > order.par}>
+      "★ Time {words.minutes_and_seconds(kitchen.batch.seconds())} of {words.minutes_and_seconds(order.par)}"
+    </li>
+    <li class.lost={kitchen.batch.worst_drop >= tiny_below}>"★ Drop only tiny ones"</li>
+  </ul>
+}
+
+view WishRow(wish: Wish) {
+  live is_met = wish.is_met(kitchen.texture)
+
+  <li class.met={@is_met}>
+    <span class="mark" role="img" aria-label={if @is_met { "Met" } else { "Not met" }}>
+      <Icon name={if @is_met { icons.circle_check } else { icons.circle_dashed }}/>
+    </span>
+    <span>{words.label_of(wish.measure())} " " <small>{words.target_of(wish)}</small></span>
+    <b>{words.progress_of(wish, kitchen.texture)}</b>
+  </li>
+}
