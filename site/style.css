@@ -83,3 +83,12 @@ h2 { font-family: var(--font-heading) }
 .dip kbd { border-color: #3a1d0555; background: #ffffff40; color: inherit; font-size: 0.7rem }
 
 @media (hover: none) { .dip kbd { display: none } }
+
+dialog { border: 1px solid var(--line); border-radius: 20px; background: var(--wall); color: var(--cream) }
+dialog::backdrop { background: #0a0510c0 }
+
+.stars { color: #ffffff30; white-space: nowrap }
+.stars .earned { color: var(--gold) }
+
+/* A toast mustn't cover the button that's being held. */
+.toasts { --toasts-inset: 2.6rem calc(50vw - min(11rem, 46vw)) auto auto }

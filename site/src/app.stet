@@ -1,5 +1,9 @@
+import widgets/toasts
 import ./gauges { Ledger, Thermometer }
 import ./kitchen
+import ./shelf { Shelf }
+import ./shop
+import ./showcase { Showcase }
 import ./stage { DipButton, Stage }
 import ./ticket { Ticket }
 
@@ -27,10 +31,27 @@ view Page() {
       <Ledger/>
     </div>
     <div class="side right">
+      <Shelf/>
       <section class="controls" aria-label="The stove">
         <Thermometer/>
         <DipButton/>
       </section>
     </div>
+    <OpenDialog/>
+    <toasts.ToastList/>
   </main>
+}
+
+view OpenDialog() {
+  dialog = shop.dialog else return
+
+  match dialog {
+    :served(stick) => <Showcase stick={stick}>
+      <button class="primary" autofocus on.click={shop.close()}>"Back to the stove"</button>
+    </Showcase>
+    :inspecting(key, stick) => <Showcase stick={stick}>
+      <button class="primary" autofocus on.click={shop.close()}>"Put it back"</button>
+      <button on.click={shop.eat(key, stick)}>"Eat it"</button>
+    </Showcase>
+  }
 }

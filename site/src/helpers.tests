@@ -28,3 +28,13 @@ pub fn leading_number(text: Str) -> Int {
 pub fn ledger(tab: BrowserTab) -> List<Int> {
   tab.texts(css(".ledger dd")).map(text => leading_number(text))
 }
+
+// Dips through the first two cool spells, which is enough for the first order.
+pub fn grow_first_taste(tab: BrowserTab) {
+  dip_for(tab, 6.5s)
+  wait(6.5s)
+  dip_for(tab, 4s)
+  wait(1s)
+}
+
+pub fn shelved(tab: BrowserTab) -> Int { tab.count(css(".jar")) }

@@ -11,7 +11,8 @@ pub var order = Order.first_taste
 pub var batch = fresh_batch(0)
 pub var motion = Motion(@batch)
 pub live texture = texture_of(@batch.crystals)
-pub live stars = @order.stars_for(@texture, @batch.seconds(), @batch.worst_drop)
+pub live is_filled = @order.is_filled_by(@texture)
+pub live has_candy = @batch.age > 0 and @texture.grains > 0
 
 fn fresh_batch(clock: Int) -> Batch { Batch(Random.below(1_000_000), clock: clock) }
 
@@ -37,7 +38,19 @@ task let_go_on_leaving {
   }
 }
 
+var is_paused = false
+
+// A dialog keeps keys to itself, so whatever is held when one opens has to be let go here.
+pub fn pause() {
+  @is_paused = true
+  @grips = Set<Grip>()
+}
+
+pub fn resume() { @is_paused = false }
+
 task run_stove {
+  run while not @is_paused
+
   var last_frame = await Window.next_frame(), owed = 0.0
   loop {
     now = await Window.next_frame()

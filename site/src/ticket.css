@@ -32,3 +32,7 @@ canvas { flex: none; width: 5.4rem; height: 8.4rem; border-radius: 8px; backgrou
 .bonuses { display: flex; flex-wrap: wrap; justify-content: space-between; gap: 0 0.5rem; font-size: 0.8rem; font-variant-numeric: tabular-nums; color: #8a4f05 }
 .bonuses li { margin: 0 }
 .bonuses .lost { color: var(--pencil); text-decoration: line-through }
+
+footer { display: flex; gap: 0.4rem }
+footer > :first-child { flex: 1 }
+footer .primary { border-color: #12733f; background: #12733f; color: #fff; font-weight: 700 }

@@ -6,6 +6,7 @@ import ./picture/portrait
 import ./rules/order { Order, Wish, wishes_of }
 import ./rules/recipe { Cook }
 import ./rules/texture { large_from, tiny_below }
+import ./shop
 import ./words
 
 const sample_ticks_a_frame = 5
@@ -24,6 +25,15 @@ fn grow_sample(canvas: HTMLCanvasElement, order: Order) {
 pub view Ticket() {
   <section class="ticket light" aria-label="The order">
     <Request key={kitchen.order} order={kitchen.order}/>
+    <footer>
+      <button
+        class.primary={kitchen.is_filled}
+        disabled={not kitchen.has_candy}
+        on.click={shop.shelve()}
+      >
+        if kitchen.is_filled { "Serve it" } else { "Shelve it unfinished" }
+      </button>
+    </footer>
   </section>
 }
 

@@ -24,6 +24,17 @@ pub table request_of(order: Order) -> Str {
   :chandelier  => "It must be seen from across the ballroom."
 }
 
+pub table thanks_for(order: Order) -> Str {
+  :first_taste => "It’s bigger than my hand!"
+  :hoarfrost   => "We can hear it crunch from across the pond."
+  :pebbles     => "Not a speck. Marvelous."
+  :boulders    => "Monoclinic, and delicious."
+  :teardrop    => "Oh dear. I feel almost cheerful."
+  :sugared     => "Too pretty to eat, but I shall manage."
+  :solitaire   => "She said yes! Then she bit it."
+  :chandelier  => "We are having the ceiling reinforced."
+}
+
 pub table tip_for(order: Order) -> Str {
   :first_taste => "Dip while the syrup is cool or cold, and lift before it turns warm."
   :hoarfrost   => "Cold syrup showers the string with seeds. Stay out of the warm."

@@ -14,3 +14,11 @@ pub fn Gem.radius(self) -> F64 {
   center = @center()
   @corners.sum(corner => (corner - center).length()) / F64(@corners.size)
 }
+
+// Nobody can see a tenth of a site, and shorter numbers take less room to save.
+pub fn Gem.rounded(self) -> Gem {
+  corners = @corners.map(corner => Point { x: to_tenths(corner.x), y: to_tenths(corner.y) })
+  Gem { size: @size, corners }
+}
+
+fn to_tenths(length: F64) -> F64 { (length * 10.0).round() / 10.0 }

@@ -1,0 +1,47 @@
+// A finished stick of candy, as it's kept on the shelf.
+import json { Json }
+import ./batch { Batch }
+import ./gem { Gem }
+import ./order { Flavor, Order, Stars }
+import ./texture { texture_of }
+
+pub data Stick {
+  // The order that it filled, if any.
+  order: Order?,
+  flavor: Flavor,
+  stars: Stars,
+  seconds: Int,
+  worst_drop: Int,
+  gems: List<Gem>,
+  made_at: Moment,
+}
+
+Stick is Json
+
+// A stick that doesn't fill the order that it was made for can still be kept, but earns no stars.
+pub fn Stick.of(batch: Batch, order: Order?, flavor: Flavor, made_at: Moment) -> Stick {
+  claim (result.order is not none) == (result.stars > 0)
+  claim if result.order is some(filled) {
+    order == filled and filled.is_filled_by(texture_of(batch.crystals))
+  }
+
+  (seconds, worst_drop) = (batch.seconds(), batch.worst_drop)
+  stars = order?.stars_for(texture_of(batch.crystals), seconds, worst_drop) else 0
+  gems = batch.gems().map(gem => gem.rounded())
+  Stick {
+    order: if stars > 0 { order } else { none },
+    flavor,
+    stars,
+    seconds,
+    worst_drop,
+    gems,
+    made_at,
+  }
+}
+
+pub fn Stick.title(self) -> Text {
+  if @order is some(order) { order.title } else { "{@flavor.label} special" }
+}
+
+pub fn Stick.grains(self) -> Int { @gems.sum(gem => gem.size) }
+pub fn Stick.biggest(self) -> Int { @gems.map(gem => gem.size).max() else 0 }

@@ -1,0 +1,31 @@
+// The sticks that have been made, hanging in rows.
+import browser
+import ./picture/portrait
+import ./rules/stick { Stick }
+import ./shop
+import ./stars { StarRow }
+
+pub view Shelf() {
+  <section class="shelf" aria-label="Your shelf">
+    <h2>"Your shelf " <small>{shop.shelf.size.with_noun("stick", "sticks")}</small></h2>
+    <ul tabindex="-1">
+      for (key, stick) in shop.shelf key key {
+        <li><Jar stick={stick} on.open={shop.open(:inspecting(key, stick))}/></li>
+      }
+    </ul>
+    if shop.shelf.is_empty() { <p>"Every stick that you finish is kept here."</p> }
+  </section>
+}
+
+// A jar is painted once, and its style sheet adds the twinkle.
+fn paint(canvas: HTMLCanvasElement, stick: Stick) {
+  pen = canvas.get_context("2d") else return
+  portrait.draw_portrait(pen, stick.gems, stick.flavor.hue, 0.0)
+}
+
+view Jar(stick: Stick, on.open) {
+  <button class="plain jar" aria-label={stick.title()} title={stick.title()} on.click={on.open()}>
+    <canvas on.mount={paint(element, stick)}></canvas>
+    if stick.stars > 0 { <StarRow stars={stick.stars}/> }
+  </button>
+}

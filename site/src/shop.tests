@@ -1,0 +1,87 @@
+import test_tabs { BrowserTab, css, role, wait }
+import ./helpers { dip_for, grow_first_taste, is_dipped, ledger, open_kitchen, shelved }
+
+with test_tabs
+
+fn shelve_unfinished(tab: BrowserTab) {
+  dip_for(tab, 2s)
+  tab.click("Shelve it unfinished")
+  tab.press("escape")
+}
+
+test "a served stick is shown with its figures, and is still on the shelf after a reload" {
+  set_time_limit(2m)
+  tab = open_kitchen()
+  expect tab.is_disabled("Shelve it unfinished")
+    and tab.texts(css(".shelf h2")) == ["Your shelf 0 sticks"]
+  grow_first_taste(tab)
+  grains = ledger(tab)[1].with_commas()
+  tab.click("Serve it")
+  figures = tab.texts(css("dialog dd"))
+  expect figures[0] == grains and figures[3] == "0:18"
+  expect tab.name_of(css("dialog .stars")) == "3 stars" and tab.count(css(".missed")) == 0
+
+  wait(1s)
+  tab.reload()
+  wait(1s)
+  expect tab.texts(css(".shelf h2")) == ["Your shelf 1 stick"]
+  honey = List.filled_by(8, i => tab.color_at(css(".jar canvas"), 38.0, 25.0 + 7.0 * F64(i)))
+  expect honey.count(color => color.a > 200 and color.r > color.b + 30) >= 4
+  tab.click(role(:button, "First Taste"))
+  expect tab.texts(css("dialog dd")) == figures
+}
+
+test "a slow order gets two stars, and says which it missed" {
+  set_time_limit(2m)
+  tab = open_kitchen()
+  grow_first_taste(tab)
+  wait(9s)
+  tab.click("Serve it")
+  expect tab.name_of(css("dialog .stars")) == "2 stars"
+  expect tab.texts(css(".missed")) == ["Done within 0:25"]
+}
+
+test "an unfinished stick is kept once, with no stars, however fast it's clicked" {
+  tab = open_kitchen()
+  dip_for(tab, 2s)
+  tab.double_click("Shelve it unfinished")
+  expect shelved(tab) == 1 and tab.count(css(".stars")) == 0
+  expect tab.name_of(css(".jar")) == "Honey special"
+}
+
+test "the stove waits while a stick is looked at, and a held key doesn't stick" {
+  tab = open_kitchen()
+  shelve_unfinished(tab)
+  tab.key_down("space")
+  wait(1s)
+  tab.click(css(".jar"))
+  tab.key_up("space")
+  before = (ledger(tab), tab.texts(css(".zone")))
+  wait(2s)
+  expect (ledger(tab), tab.texts(css(".zone"))) == before
+  tab.click("Put it back")
+  wait(1s)
+  expect not is_dipped(tab) and tab.texts(css(".zone")) != before.1
+}
+
+test "eating takes just that stick off the shelf, and can be undone" {
+  tab = open_kitchen()
+  shelve_unfinished(tab)
+  shelve_unfinished(tab)
+  tab.click(css("li:last-child > .jar"))
+  oldest = tab.texts(css("dialog dd"))
+  tab.click("Eat it")
+  expect shelved(tab) == 1
+  tab.click("Undo")
+  expect shelved(tab) == 2
+  tab.click(css("li:last-child > .jar"))
+  expect tab.texts(css("dialog dd")) == oldest
+}
+
+test "two tabs share one shelf" {
+  (first, second) = (open_kitchen(), open_kitchen())
+  shelve_unfinished(first)
+  shelve_unfinished(second)
+  wait(1s)
+  expect shelved(first) == 2 and shelved(second) == 2
+}

@@ -1,0 +1,49 @@
+// One stick, held up to the light.
+import browser
+import widgets/dialog
+import ./picture/portrait
+import ./rules/stick { Stick }
+import ./rules/texture { tiny_below }
+import ./shop
+import ./stars { StarRow }
+import ./words
+
+fn sparkle(canvas: HTMLCanvasElement, stick: Stick) {
+  pen = canvas.get_context("2d") else return
+  loop {
+    now = await Window.next_frame()
+    portrait.draw_portrait(pen, stick.gems, stick.flavor.hue, now / 1000.0)
+  }
+}
+
+// The children are its buttons.
+pub view Showcase(stick: Stick, children: view()) {
+  <dialog.Dialog class="showcase" aria-label={stick.title()} on.close={shop.close()}>
+    <canvas role="img" aria-label="The candy" on.mount={await sparkle(element, stick)}></canvas>
+    <div class="details">
+      <h2>{stick.title()}</h2>
+      <Verdict stick={stick}/>
+      <dl>
+        <div><dt>"Grains"</dt><dd>{stick.grains().with_commas()}</dd></div>
+        <div><dt>"Crystals"</dt><dd>{stick.gems.size}</dd></div>
+        <div><dt>"Biggest"</dt><dd>{stick.biggest().with_commas()}</dd></div>
+        <div><dt>"Time"</dt><dd>{words.minutes_and_seconds(stick.seconds)}</dd></div>
+      </dl>
+      <footer>children()</footer>
+    </div>
+  </dialog.Dialog>
+}
+
+view Verdict(stick: Stick) {
+  order = stick.order else return
+
+  <StarRow stars={stick.stars}/>
+  <blockquote>"“{words.thanks_for(order)}” " <cite>{words.customer_of(order)}</cite></blockquote>
+  <ul>
+    <li>"Filled the order"</li>
+    <li class.missed={stick.seconds > order.par}>
+      "Done within {words.minutes_and_seconds(order.par)}"
+    </li>
+    <li class.missed={stick.worst_drop >= tiny_below}>"Dropped only tiny ones"</li>
+  </ul>
+}
