@@ -1,6 +1,7 @@
 import widgets/toasts
 import ./gauges { Ledger, Thermometer }
 import ./kitchen
+import ./order_book { OrderBook }
 import ./shelf { Shelf }
 import ./shop
 import ./showcase { Showcase }
@@ -46,8 +47,20 @@ view OpenDialog() {
   dialog = shop.dialog else return
 
   match dialog {
+    :order_book => <OrderBook/>
     :served(stick) => <Showcase stick={stick}>
-      <button class="primary" autofocus on.click={shop.close()}>"Back to the stove"</button>
+      <button class="primary" autofocus on.click={shop.close()}>
+        if stick.order is none {
+          "Back to the stove"
+        } else if kitchen.job is :order(_) {
+          "Next order"
+        } else {
+          "All filled! Play freely"
+        }
+      </button>
+      if stick.order is some(order) and stick.stars < 3 {
+        <button on.click={shop.take_on(:order(order))}>"Try it again"</button>
+      }
     </Showcase>
     :inspecting(key, stick) => <Showcase stick={stick}>
       <button class="primary" autofocus on.click={shop.close()}>"Put it back"</button>

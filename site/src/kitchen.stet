@@ -1,26 +1,32 @@
 // The batch that's on the stove, and the button that dips it.
 import ./picture/motion { Motion }
 import ./rules/batch { Batch, tick_seconds }
-import ./rules/order { Order }
+import ./rules/progress { Job }
 import ./rules/texture { texture_of }
+import ./saved
 
 // Something that can hold the string down.
 pub type Grip = pointer(Int) | key(Text)
 
-pub var order = Order.first_taste
+pub var job = saved.progress.next_job()
 pub var batch = fresh_batch(0)
 pub var motion = Motion(@batch)
+
 pub live texture = texture_of(@batch.crystals)
-pub live is_filled = @order.is_filled_by(@texture)
+pub live is_filled = @job.as_order()?.is_filled_by(@texture) else false
+
+// The crystals that a string comes with don't count until it has been dipped.
 pub live has_candy = @batch.age > 0 and @texture.grains > 0
 
 fn fresh_batch(clock: Int) -> Batch { Batch(Random.below(1_000_000), clock: clock) }
 
 // Hangs a new string over a full pot.
-pub fn start(order: Order) {
-  @order = order
-  @batch = fresh_batch(@batch.clock)
-  @motion = Motion(@batch)
+pub fn start(job: Job) { hang(job, fresh_batch(@batch.clock)) }
+
+pub fn hang(job: Job, batch: Batch) {
+  @job = job
+  @batch = batch
+  @motion = Motion(batch)
 }
 
 // The string stays down until the last finger or key lets go.

@@ -2,18 +2,19 @@
 import browser
 import ./picture/portrait
 import ./rules/stick { Stick }
+import ./saved
 import ./shop
 import ./stars { StarRow }
 
 pub view Shelf() {
   <section class="shelf" aria-label="Your shelf">
-    <h2>"Your shelf " <small>{shop.shelf.size.with_noun("stick", "sticks")}</small></h2>
+    <h2>"Your shelf " <small>{saved.sticks.size.with_noun("stick", "sticks")}</small></h2>
     <ul tabindex="-1">
-      for (key, stick) in shop.shelf key key {
+      for (key, stick) in saved.sticks key key {
         <li><Jar stick={stick} on.open={shop.open(:inspecting(key, stick))}/></li>
       }
     </ul>
-    if shop.shelf.is_empty() { <p>"Every stick that you finish is kept here."</p> }
+    if saved.sticks.is_empty() { <p>"Every stick that you finish is kept here."</p> }
   </section>
 }
 

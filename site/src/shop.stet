@@ -1,19 +1,13 @@
-// What the shop keeps between visits, and the dialog that's open.
-import page
-import storage
+// What the player does between dips, and the dialog that's open for it.
 import widgets/toasts
 import ./kitchen
+import ./rules/progress { Job }
 import ./rules/stick { Stick }
+import ./saved
 
-pub type Dialog = served(Stick) | inspecting(key: Text, stick: Stick)
+pub type Dialog = order_book | served(Stick) | inspecting(key: Text, stick: Stick)
 
 pub var dialog: Dialog? = none
-
-live saved_sticks = storage.records<Stick>("sticks")
-
-// The newest is first.
-pub live shelf =
-  @saved_sticks.all.map((key, stick) => (key, stick)).sorted_by(((_, stick)) => -stick.made_at.ms())
 
 pub fn open(dialog: Dialog) {
   @dialog = dialog
@@ -25,20 +19,33 @@ pub fn close() {
   kitchen.resume()
 }
 
-// Moves the string's candy to the shelf, and hangs a new string.
+// Moves the string's candy to the shelf, and hangs a new string. That's for the next order if this
+// one has been filled.
 pub fn shelve() {
-  stick = Stick.of(kitchen.batch, kitchen.order, kitchen.order.flavor, Clock.now())
-  @saved_sticks.set(page.uuid(), stick)
-  kitchen.start(kitchen.order)
+  stick = Stick.of(kitchen.batch, kitchen.job.as_order(), kitchen.job.flavor(), Clock.now())
+  saved.add_stick(stick)
+  kitchen.start(if stick.order is none { kitchen.job } else { saved.progress.next_job() })
   open(:served(stick))
+}
+
+// Starts on a new string. Any candy on the old one can be had back for a few seconds.
+pub action take_on(job: Job) {
+  overlap if running
+
+  (old_job, old_batch, had_candy) = (kitchen.job, kitchen.batch, kitchen.has_candy)
+  kitchen.start(job)
+  close()
+  if had_candy and await toasts.show_with_button("The old string was rinsed off.", "Undo") {
+    kitchen.hang(old_job, old_batch)
+  }
 }
 
 pub action eat(key: Text, stick: Stick) {
   overlap if running
 
-  @saved_sticks.remove(key)
+  saved.remove_stick(key)
   close()
   if await toasts.show_with_button("Crunch. You ate the {stick.title()}.", "Undo") {
-    @saved_sticks.set(key, stick)
+    saved.restore_stick(key, stick)
   }
 }

@@ -39,6 +39,8 @@ test "a slow order gets two stars, and says which it missed" {
   tab.click("Serve it")
   expect tab.name_of(css("dialog .stars")) == "2 stars"
   expect tab.texts(css(".missed")) == ["Done within 0:25"]
+  tab.click("Try it again")
+  expect tab.texts(css(".ticket h2")) == ["First Taste"] and tab.is_visible("★ Time 0:00 of 0:25")
 }
 
 test "an unfinished stick is kept once, with no stars, however fast it's clicked" {

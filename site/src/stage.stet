@@ -14,7 +14,7 @@ fn animate(canvas: HTMLCanvasElement) {
   pen = canvas.get_context("2d") else return
   loop {
     _ = await Window.next_frame()
-    scene.draw_scene(pen, kitchen.batch, kitchen.motion, kitchen.order.flavor.hue)
+    scene.draw_scene(pen, kitchen.batch, kitchen.motion, kitchen.job.flavor().hue)
   }
 }
 

@@ -3,7 +3,7 @@ import browser
 import icons { Icon }
 import ./kitchen
 import ./picture/portrait
-import ./rules/order { Order, Wish, wishes_of }
+import ./rules/order { Flavor, Measure, Order, Wish, amount_of, wishes_of }
 import ./rules/recipe { Cook }
 import ./rules/texture { large_from, tiny_below }
 import ./shop
@@ -24,17 +24,63 @@ fn grow_sample(canvas: HTMLCanvasElement, order: Order) {
 
 pub view Ticket() {
   <section class="ticket light" aria-label="The order">
-    <Request key={kitchen.order} order={kitchen.order}/>
-    <footer>
-      <button
-        class.primary={kitchen.is_filled}
-        disabled={not kitchen.has_candy}
-        on.click={shop.shelve()}
-      >
-        if kitchen.is_filled { "Serve it" } else { "Shelve it unfinished" }
-      </button>
-    </footer>
+    match kitchen.job {
+      :order(order) => <Request key={order} order={order}/>
+      :free(flavor) => <FreePlay flavor={flavor}/>
+    }
+    <Buttons/>
   </section>
+}
+
+view Buttons() {
+  live is_free = kitchen.job is :free(_)
+
+  <footer>
+    <button
+      class.primary={kitchen.is_filled or (@is_free and kitchen.has_candy)}
+      disabled={not kitchen.has_candy}
+      on.click={shop.shelve()}
+    >
+      if kitchen.is_filled {
+        "Serve it"
+      } else if @is_free {
+        "Shelve it"
+      } else {
+        "Shelve it unfinished"
+      }
+    </button>
+    <button
+      class="icon"
+      aria-label="Start over"
+      title="Start over"
+      on.click={shop.take_on(kitchen.job)}
+    >
+      <Icon name={icons.rotate_ccw}/>
+    </button>
+    <button aria-label="Orders" on.click={shop.open(:order_book)}>
+      <Icon name={icons.book_open}/><span class="wide-only">"Orders"</span>
+    </button>
+  </footer>
+}
+
+view FreePlay(flavor: Flavor) {
+  <header>
+    <div>
+      <small>"Free play"</small>
+      <h2>"{flavor.label} special"</h2>
+      <blockquote>"Nobody is waiting for this one. Make it any way you like."</blockquote>
+    </div>
+  </header>
+  <ul class="wishes">
+    for measure in [Measure.grains, :tiny, :large, :biggest] {
+      <li>{words.label_of(measure)} <b>{amount_of(measure, kitchen.texture).with_commas()}</b></li>
+    }
+  </ul>
+  <Sizes/>
+}
+
+view Sizes() {
+  <p class="sizes">"Tiny is under {tiny_below} grains. Large is {large_from} or more."</p>
 }
 
 view Request(order: Order) {
@@ -49,7 +95,7 @@ view Request(order: Order) {
   <ul class="wishes">
     for i, wish in wishes_of(order) key i { <WishRow wish={wish}/> }
   </ul>
-  <p class="sizes">"Tiny is under {tiny_below} grains. Large is {large_from} or more."</p>
+  <Sizes/>
   <p class="tip"><Icon name={icons.lightbulb}/>{words.tip_for(order)}</p>
   <ul class="bonuses" aria-label="Extra stars">
     <li class.lost={kitchen.batch.seconds() > order.par}>

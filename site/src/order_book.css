@@ -1,0 +1,27 @@
+.book { width: min(40rem, 94vw); max-width: none }
+
+header { display: flex; align-items: center; justify-content: space-between }
+h2 { margin: 0; font-size: 1.7rem }
+h2 small { margin-left: 0.3rem; font: 0.9rem var(--font-sans); letter-spacing: 0; color: var(--gold) }
+h3 { font: 0.9rem var(--font-sans); color: var(--faint) }
+
+ol { display: grid; grid-template-columns: repeat(auto-fit, minmax(15rem, 1fr)); gap: 0.5rem; padding: 0; list-style: none }
+li { margin: 0 }
+
+.order { display: flex; align-items: center; gap: 0.8rem; width: 100%; padding: 0.6rem 0.8rem; border: 1px solid var(--line); border-radius: 12px; text-align: start }
+.order:hover { background: #ffffff12 }
+.order[aria-current="true"] { border-color: var(--gold) }
+.name { display: grid; flex: 1 }
+.name small { color: var(--faint) }
+
+.flavors { display: flex; flex-wrap: wrap; gap: 0.4rem }
+
+.swatch {
+  flex: none;
+  width: 1em;
+  height: 1.2em;
+  background-image: conic-gradient(from 20deg, #fff3 25%, #0004 0 50%, #0001 0 75%, #fff8 0);
+  clip-path: polygon(40% 0, 100% 22%, 100% 72%, 60% 100%, 0 78%, 0 28%);
+}
+
+.order .swatch { font-size: 1.6rem }

@@ -1,0 +1,49 @@
+// Every order, with the most stars that it has earned, and the flavors for free play.
+import icons { Icon }
+import widgets/dialog
+import ./kitchen
+import ./rules/order { Flavor, Order }
+import ./saved
+import ./shop
+import ./stars { StarRow }
+import ./words
+
+pub view OrderBook() {
+  <dialog.Dialog class="book" aria-label="Order book" on.close={shop.close()}>
+    <header>
+      <h2>
+        "Order book " <small>"{saved.progress.total_stars()} of {3 * Order.all.size} stars"</small>
+      </h2>
+      <button class="ghost icon" aria-label="Close" on.click={shop.close()}>
+        <Icon name={icons.x}/>
+      </button>
+    </header>
+    <ol>
+      for order in Order.all { <li><OrderButton order={order}/></li> }
+    </ol>
+    <h3>"Or make whatever you like"</h3>
+    <div class="flavors">
+      for flavor in Flavor.all {
+        <button class="small" on.click={shop.take_on(:free(flavor))}>
+          <Swatch flavor={flavor}/>{flavor.label}
+        </button>
+      }
+    </div>
+  </dialog.Dialog>
+}
+
+view OrderButton(order: Order) {
+  <button
+    class="plain order"
+    aria-current={kitchen.job == :order(order)}
+    on.click={shop.take_on(:order(order))}
+  >
+    <Swatch flavor={order.flavor}/>
+    <span class="name"><b>{order.title}</b> <small>{words.customer_of(order)}</small></span>
+    <StarRow stars={saved.progress.stars_of(order)}/>
+  </button>
+}
+
+view Swatch(flavor: Flavor) {
+  <i class="swatch" style.background-color="hsl({flavor.hue} 88% 62%)"></i>
+}

@@ -1,0 +1,84 @@
+import test_tabs { BrowserTab, css, open_blank_tab, role, wait }
+import ./helpers { dip_for, grow_first_taste, ledger, open_kitchen, shelved }
+
+with test_tabs
+
+fn job(tab: BrowserTab) -> Text { tab.texts(css(".ticket h2"))[0] }
+
+fn choose(tab: BrowserTab, title: Str) {
+  tab.click("Orders")
+  tab.click(css("dialog button", showing: title))
+}
+
+fn open_with_progress(progress: Str) -> BrowserTab {
+  tab = open_blank_tab()
+  tab.store(:local, "progress", progress)
+  tab.visit("/")
+  tab.set_frame_rate(5)
+  tab
+}
+
+test "serving moves on to the next order, and its stars outlast the stick and a reload" {
+  set_time_limit(2m)
+  tab = open_kitchen()
+  grow_first_taste(tab)
+  tab.click("Serve it")
+  tab.click("Next order")
+  expect job(tab) == "Hoarfrost" and ledger(tab)[1] < 150
+  tab.click(css(".jar"))
+  tab.click("Eat it")
+  wait(1s)
+  tab.reload()
+  expect job(tab) == "Hoarfrost" and shelved(tab) == 0
+  tab.click("Orders")
+  expect tab.texts(css("dialog h2")) == ["Order book 3 of 24 stars"]
+  expect tab.name_of(css("li:first-child .stars")) == "3 stars"
+  expect tab.count(role(:img, "0 stars")) == 7
+}
+
+test "any order can be chosen, and its ticket says what it needs" {
+  tab = open_kitchen()
+  choose(tab, "Chandelier")
+  expect tab.texts(css(".wishes small")) == ["3,000 or more", "6 or more", "2 or fewer"]
+  expect tab.texts(css(".wishes b")) == ["{ledger(tab)[1]}", "0", "7"]
+  expect not tab.is_visible("Undo")
+}
+
+test "a string that's thrown away by mistake can be had back" {
+  tab = open_kitchen()
+  dip_for(tab, 4s)
+  wait(1s)
+  grown = ledger(tab)
+  if each(true, false) { tab.click("Start over") } else { choose(tab, "Boulders") }
+  expect ledger(tab)[1] < 150 < grown[1]
+  tab.click("Undo")
+  expect ledger(tab) == grown and job(tab) == "First Taste"
+}
+
+test "free play shelves a stick in the chosen flavor" {
+  tab = open_kitchen()
+  choose(tab, "Lime")
+  expect job(tab) == "Lime special" and tab.is_disabled("Shelve it")
+  dip_for(tab, 3s)
+  wait(1s)
+  figures = tab.texts(css(".wishes b"))
+  tab.click("Shelve it")
+  shown = tab.texts(css("dialog dd"))
+  expect tab.texts(css("dialog h2")) == ["Lime special"]
+    and (shown[0], shown[2]) == (figures[0], figures[3])
+}
+
+test "filling the last open order leads to free play" {
+  set_time_limit(2m)
+  others = Order.all[1..].map(order => "[\"{order.name}\",1]").join(",")
+  tab = open_with_progress("\{\"best\":[{others}]}")
+  grow_first_taste(tab)
+  tab.click("Serve it")
+  tab.click("All filled! Play freely")
+  expect job(tab) == "Rose special"
+}
+
+test "progress that can't be read starts the book again" {
+  (stars, expected) = each((3, "Hoarfrost"), (99, "First Taste"))
+  expect job(open_with_progress("\{\"best\":[[\"first_taste\",{stars}]]}")) == expected
+}

@@ -1,0 +1,54 @@
+// Which orders have been filled, and what to make next.
+import json { Json }
+import ./order { Flavor, Order, Stars }
+
+// What's on the stove: an order, or candy that's made for its own sake.
+pub type Job = order(Order) | free(Flavor)
+
+pub fn Job.as_order(self) -> Order? {
+  match self {
+    :order(order) => order
+    :free(_) => none
+  }
+}
+
+pub fn Job.flavor(self) -> Flavor {
+  match self {
+    :order(order) => order.flavor
+    :free(flavor) => flavor
+  }
+}
+
+pub data Progress { best: Map<Order, Stars> = Map() }
+Progress is Json
+
+pub fn Progress.stars_of(self, order: Order) -> Stars { @best.get(order) else 0 }
+pub fn Progress.total_stars(self) -> Int { Order.all.sum(order => @stars_of(order)) }
+
+pub fn Progress.record(edit self, order: Order, stars: Stars) {
+  claim @stars_of(order) == max(old @stars_of(order), stars)
+  claim every other: Order {
+    other == order or @stars_of(other) == (old self).stars_of(other)
+  }
+
+  @best[order] = max(@stars_of(order), stars)
+}
+
+// The first order that's still open, or free play once they're all filled.
+pub fn Progress.next_job(self) -> Job {
+  if Order.all.first_where(order => @stars_of(order) == 0) is some(order) {
+    :order(order)
+  } else {
+    :free(:rose)
+  }
+}
+
+test "the next job is the first open order, and free play after the last" {
+  var progress = Progress {}
+  progress.record(:hoarfrost, 2)
+  expect progress.next_job() == :order(:first_taste)
+  progress.record(:first_taste, 3)
+  expect progress.next_job() == :order(:pebbles)
+  for order in Order.all { progress.record(order, 1) }
+  expect progress.next_job() == :free(:rose) and progress.total_stars() == 11
+}

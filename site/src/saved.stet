@@ -1,0 +1,23 @@
+// What's kept in the browser between visits.
+import page
+import storage
+import ./rules/progress { Progress }
+import ./rules/stick { Stick }
+
+live saved_progress = storage.slot("progress", Progress {})
+live saved_sticks = storage.records<Stick>("sticks")
+
+pub live progress = @saved_progress.value
+
+// Each stick comes with its key, and the newest is first.
+pub live sticks =
+  @saved_sticks.all.map((key, stick) => (key, stick)).sorted_by(((_, stick)) => -stick.made_at.ms())
+
+// Stars are kept apart from their stick, so that eating it doesn't lose them.
+pub fn add_stick(stick: Stick) {
+  @saved_sticks.set(page.uuid(), stick)
+  if stick.order is some(order) { @saved_progress.change(it => it.record(order, stick.stars)) }
+}
+
+pub fn remove_stick(key: Str) { @saved_sticks.remove(key) }
+pub fn restore_stick(key: Str, stick: Stick) { @saved_sticks.set(key, stick) }
