@@ -56,6 +56,8 @@ h2 { font-family: var(--font-heading) }
 .masthead h1 { margin: 0; font-size: 2.2rem; line-height: 1; color: var(--gold); white-space: nowrap }
 .masthead small { display: block; font-size: 1.05rem; font-style: italic; font-weight: 400; color: var(--faint) }
 
+.toggles { display: flex; gap: 0.2rem }
+
 .controls {
   display: grid;
   gap: 0.6rem;

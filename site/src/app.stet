@@ -7,6 +7,7 @@ import ./shop
 import ./showcase { Showcase }
 import ./stage { DipButton, Stage }
 import ./ticket { Ticket }
+import ./toggles { Toggles }
 
 // Space dips wherever the focus is, so that it still works after a click on some other button.
 // Enter presses those.
@@ -27,6 +28,7 @@ view Page() {
     <div class="side left">
       <header class="masthead">
         <h1><small>"Dipping for "</small>"Rock Candy"</h1>
+        <Toggles/>
       </header>
       <Ticket/>
       <Ledger/>

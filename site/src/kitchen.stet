@@ -2,8 +2,9 @@
 import ./picture/motion { Motion }
 import ./rules/batch { Batch, tick_seconds }
 import ./rules/progress { Job }
-import ./rules/texture { texture_of }
+import ./rules/texture { texture_of, tiny_below }
 import ./saved
+import ./sound
 
 // Something that can hold the string down.
 pub type Grip = pointer(Int) | key(Text)
@@ -33,7 +34,11 @@ pub fn hang(job: Job, batch: Batch) {
 var grips = Set<Grip>()
 pub live is_held_down = not @grips.is_empty()
 
-pub fn hold(grip: Grip) { @grips.add(grip) }
+pub fn hold(grip: Grip) {
+  sound.wake()
+  @grips.add(grip)
+}
+
 pub fn let_go(grip: Grip) { @grips.swap_remove(grip) }
 
 // A key or a button that's let go in another window is never reported.
@@ -75,6 +80,17 @@ task run_stove {
 }
 
 fn tick() {
+  (was_dipped, was_slipping, was_filled) = (@batch.is_dipped(), @batch.is_slipping(), @is_filled)
+  (seeded, crystals) = (@batch.sugar.seeded, @batch.crystals.size)
   fallen = @batch.tick(@is_held_down)
   @motion.follow(@batch, fallen)
+
+  if @batch.is_dipped() and not was_dipped { sound.splash() }
+  if @batch.is_slipping() and not was_slipping { sound.warn() }
+  if @is_filled and not was_filled { sound.bell() }
+  if @batch.sugar.seeded > seeded { sound.chime(seeded) }
+  if @batch.crystals.size < crystals { sound.fizz() }
+  for piece in fallen {
+    if piece.size() >= tiny_below { sound.plunk(piece.size()) }
+  }
 }

@@ -1,12 +1,18 @@
 // What's kept in the browser between visits.
+import json { Json }
 import page
 import storage
 import ./rules/progress { Progress }
 import ./rules/stick { Stick }
 
+pub data Settings { has_sound: Bool = true, shows_grains: Bool = false }
+Settings is Json
+
+live saved_settings = storage.slot("settings", Settings {})
 live saved_progress = storage.slot("progress", Progress {})
 live saved_sticks = storage.records<Stick>("sticks")
 
+pub live settings = @saved_settings.value
 pub live progress = @saved_progress.value
 
 // Each stick comes with its key, and the newest is first.
@@ -21,3 +27,6 @@ pub fn add_stick(stick: Stick) {
 
 pub fn remove_stick(key: Str) { @saved_sticks.remove(key) }
 pub fn restore_stick(key: Str, stick: Stick) { @saved_sticks.set(key, stick) }
+
+pub fn toggle_sound() { @saved_settings.change(it => it.has_sound = not it.has_sound) }
+pub fn toggle_grains() { @saved_settings.change(it => it.shows_grains = not it.shows_grains) }

@@ -4,6 +4,7 @@ import ./kitchen
 import ./rules/progress { Job }
 import ./rules/stick { Stick }
 import ./saved
+import ./sound
 
 pub type Dialog = order_book | served(Stick) | inspecting(key: Text, stick: Stick)
 
@@ -24,6 +25,7 @@ pub fn close() {
 pub fn shelve() {
   stick = Stick.of(kitchen.batch, kitchen.job.as_order(), kitchen.job.flavor(), Clock.now())
   saved.add_stick(stick)
+  sound.fanfare(stick.stars)
   kitchen.start(if stick.order is none { kitchen.job } else { saved.progress.next_job() })
   open(:served(stick))
 }

@@ -3,6 +3,7 @@ import browser
 import icons { Icon }
 import ./kitchen
 import ./picture/scene
+import ./saved
 
 fn press(event: PointerEvent) {
   if event.button == 0 { kitchen.hold(:pointer(event.id)) }
@@ -14,7 +15,8 @@ fn animate(canvas: HTMLCanvasElement) {
   pen = canvas.get_context("2d") else return
   loop {
     _ = await Window.next_frame()
-    scene.draw_scene(pen, kitchen.batch, kitchen.motion, kitchen.job.flavor().hue)
+    look = scene.Look { hue: kitchen.job.flavor().hue, shows_grains: saved.settings.shows_grains }
+    scene.draw_scene(pen, kitchen.batch, kitchen.motion, look)
   }
 }
 

@@ -4,13 +4,17 @@ import ../rules/batch { Batch }
 import ../rules/heat
 import ../rules/point { Point }
 import ./candy
+import ./grains
 import ./layout
 import ./motion { Motion, puff_seconds }
 import ./pen { Pen, clear_to_fit, draw_glow, hsl, trace_circle }
 import ./pot
 import ./room
 
-pub fn draw_scene(pen: Pen, batch: Batch, motion: Motion, hue: F64) {
+// How the candy should be drawn.
+pub data Look { hue: F64, shows_grains: Bool }
+
+pub fn draw_scene(pen: Pen, batch: Batch, motion: Motion, look: Look) {
   size = clear_to_fit(pen)
   scale = min(size.x / layout.width, size.y / layout.height)
   if scale <= 0.0 { return }
@@ -25,14 +29,14 @@ pub fn draw_scene(pen: Pen, batch: Batch, motion: Motion, hue: F64) {
   pot.draw_stove(pen, heat.share_of_scale(batch.temperature()), seconds)
   pot.draw_syrup(pen, excess, swell, seconds)
   pot.draw_simmer(pen, min(excess / 12.0, 1.0), seconds)
-  draw_heap(pen, motion, hue)
-  draw_hanging(pen, batch, motion, hue)
+  draw_heap(pen, motion, look.hue)
+  draw_hanging(pen, batch, motion, look)
   draw_puffs(pen, motion)
   pot.draw_glass(pen, excess, swell, seconds)
   room.draw_rail(pen, reach, motion.depth)
 }
 
-fn draw_hanging(pen: Pen, batch: Batch, motion: Motion, hue: F64) {
+fn draw_hanging(pen: Pen, batch: Batch, motion: Motion, look: Look) {
   drop = layout.string_top(motion.depth) - layout.rail_y
 
   // The string sways after it has moved, and shivers when it's about to lose its grip.
@@ -43,11 +47,16 @@ fn draw_hanging(pen: Pen, batch: Batch, motion: Motion, hue: F64) {
   pen.rotate((sway + shiver) / (drop + 120.0))
   pen.translate(0, drop)
   pen.scale(layout.site_size, layout.site_size)
-  draw_glow(pen, Point { y: 46.0 }, 66.0, hue, min(F64(batch.sugar.on_string()) / 5000.0, 0.34))
+  draw_glow(pen, Point { y: 46.0 }, 66.0, look.hue, min(F64(batch.sugar.on_string()) / 5000.0, 0.34))
   candy.draw_string(pen, -drop / layout.site_size, batch.soak_share())
-  gems = motion.gems()
-  candy.draw_gems(pen, gems, hue, motion.seconds)
-  candy.draw_glints(pen, gems, motion.seconds)
+  if look.shows_grains {
+    grains.draw_grains(pen, batch, look.hue)
+  } else {
+    gems = motion.gems()
+    candy.draw_gems(pen, gems, look.hue, motion.seconds)
+    candy.draw_glints(pen, gems, motion.seconds)
+  }
+
   pen.restore()
 }
 

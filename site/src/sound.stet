@@ -1,0 +1,52 @@
+// The kitchen's sounds, which are all made from plain tones.
+import browser
+import ./saved
+
+// Any notes of a pentatonic scale sound well together. These are semitones above its first.
+const scale = [0, 2, 4, 7, 9, 12, 14, 16]
+
+var audio: AudioContext? = none
+
+// A browser allows sound only after a click or a key press, so those call this.
+pub fn wake() {
+  if @audio is none and window.supports("AudioContext") { @audio = AudioContext() }
+}
+
+// Plays a tone that fades away, and meanwhile bends to this multiple of its pitch.
+fn play(pitch: F64, loudness: F64, seconds: F64, bend: F64 = 1.0, delay: F64 = 0.0) {
+  if not saved.settings.has_sound { return }
+  context = @audio else return
+  start = context.current_time + delay
+  tone = OscillatorNode(context, type: :sine)
+  tone.frequency.set_value_at_time(pitch, start)
+  tone.frequency.exponential_ramp_to_value_at_time(pitch * bend, start + seconds)
+  volume = GainNode(context, gain: 0.0)
+  volume.gain.set_value_at_time(0.0, start)
+  volume.gain.linear_ramp_to_value_at_time(loudness, start + 0.006)
+  volume.gain.exponential_ramp_to_value_at_time(0.0005, start + seconds)
+  tone.connect(volume)
+  volume.connect(context.destination)
+  tone.start(start)
+  tone.stop(start + seconds)
+}
+
+fn note(index: Int) -> F64 { 523.25 * F64(2.0).pow(F64(scale[index % scale.size]) / 12.0) }
+
+pub fn splash() { play(170.0, 0.12, 0.16, bend: 2.4) }
+pub fn fizz() { play(1100.0, 0.018, 0.07, bend: 1.8) }
+
+// Each crystal has its own note as it's seeded.
+pub fn chime(crystal: Int) { play(2.0 * note(crystal * 5), 0.02, 0.5) }
+
+// A bigger piece has a lower voice.
+pub fn plunk(grains: Int) { play(120.0 + 1800.0 / F64(grains).sqrt(), 0.14, 0.35, bend: 0.5) }
+
+pub fn warn() {
+  for i in 0..2 { play(440.0, 0.08, 0.1, delay: 0.12 * F64(i)) }
+}
+
+pub fn bell() { play(note(5), 0.09, 0.9) }
+
+pub fn fanfare(stars: Int) {
+  for i in 0..3 + stars { play(note(i), 0.08, 0.8, delay: 0.09 * F64(i)) }
+}

@@ -1,0 +1,37 @@
+import test_tabs { BrowserTab, wait }
+import ./helpers { dip_for, is_dipped, open_kitchen, stage }
+
+with test_tabs
+
+test "the sound stays off after a reload" {
+  tab = open_kitchen()
+  expect tab.attribute("Sound", "aria-pressed") == "true"
+  tab.click("Sound")
+  tab.reload()
+  expect tab.attribute("Sound", "aria-pressed") == "false"
+}
+
+test "after a click on a toggle, Space dips and doesn't press it again" {
+  tab = open_kitchen()
+  tab.click("Sound")
+  dip_for(tab, 1s)
+  expect is_dipped(tab) and tab.attribute("Sound", "aria-pressed") == "false"
+}
+
+// How many pale, colorless pixels there are on a line down beside the string.
+fn white_marks(tab: BrowserTab, top: F64) -> Int {
+  colors = List.filled_by(110, i => tab.color_at(stage, 649.0, top + 2.0 * F64(i)))
+  colors.count(color => color.a > 200 and color.r > 150 and color.b > color.r - 25)
+}
+
+test "the grains' exposed faces are marked in the syrup, and there are none in the air" {
+  set_time_limit(2m)
+  tab = open_kitchen()
+  tab.click("Show the grains")
+  tab.key_down("space")
+  wait(2.6s)
+  expect white_marks(tab, 420.0) > 0
+  tab.key_up("space")
+  wait(3s)
+  expect white_marks(tab, 77.0) == 0
+}
