@@ -42,7 +42,7 @@ body { background: var(--wall) }
 
 h2 { font-family: var(--font-heading) }
 
-.stage {
+.room, .stage {
   position: absolute;
   inset: 0;
   width: 100%;

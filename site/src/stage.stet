@@ -2,6 +2,7 @@
 import browser
 import icons { Icon }
 import ./kitchen
+import ./picture/room
 import ./picture/scene
 import ./saved
 
@@ -10,6 +11,12 @@ fn press(event: PointerEvent) {
 }
 
 fn release(event: PointerEvent) { kitchen.let_go(:pointer(event.id)) }
+
+// The room has a canvas of its own, since it only has to be painted when its size changes.
+fn paint_room(canvas: HTMLCanvasElement) {
+  pen = canvas.get_context("2d") else return
+  ResizeObserver(_ => room.draw_room(pen)).observe(canvas)
+}
 
 fn animate(canvas: HTMLCanvasElement) {
   pen = canvas.get_context("2d") else return
@@ -22,6 +29,7 @@ fn animate(canvas: HTMLCanvasElement) {
 
 // The empty handlers for moves make each element follow a pointer that slides off it.
 pub view Stage() {
+  <canvas class="room" aria-hidden="true" on.mount={paint_room(element)}></canvas>
   <canvas
     class="stage"
     role="img"

@@ -21,7 +21,7 @@ fn tint_for(excess: F64) -> Tint {
     165.0 + 50.0 * ((-excess - cold_margin + 3.0) / 6.0).clamp(0.0, 1.0)
   }
 
-  Tint { hue, saturation: min(12.0 * excess.abs(), 72.0) }
+  Tint { hue, saturation: min(30.0 * excess.abs(), 72.0) }
 }
 
 fn Tint.at(self, lightness: F64, alpha: F64) -> Text { hsl(@hue, @saturation, lightness, alpha) }

@@ -1,4 +1,4 @@
-// Puts the whole kitchen together.
+// Puts together all that moves in the kitchen.
 import browser
 import ../rules/batch { Batch }
 import ../rules/heat
@@ -7,7 +7,7 @@ import ./candy
 import ./grains
 import ./layout
 import ./motion { Motion, puff_seconds }
-import ./pen { Pen, clear_to_fit, draw_glow, hsl, trace_circle }
+import ./pen { Pen, draw_glow, hsl, trace_circle }
 import ./pot
 import ./room
 
@@ -15,17 +15,10 @@ import ./room
 pub data Look { hue: F64, shows_grains: Bool }
 
 pub fn draw_scene(pen: Pen, batch: Batch, motion: Motion, look: Look) {
-  size = clear_to_fit(pen)
-  scale = min(size.x / layout.width, size.y / layout.height)
-  if scale <= 0.0 { return }
-  pen.translate(size.x / 2.0, size.y - layout.height * scale)
-  pen.scale(scale, scale)
-
-  reach = size.x / scale / 2.0
+  _ = room.frame_scene(pen)
   seconds = motion.seconds
   excess = batch.temperature() - batch.balance()
   swell = 0.8 + 2.6 * motion.stir
-  room.draw_room(pen, reach)
   pot.draw_stove(pen, heat.share_of_scale(batch.temperature()), seconds)
   pot.draw_syrup(pen, excess, swell, seconds)
   pot.draw_simmer(pen, min(excess / 12.0, 1.0), seconds)
@@ -33,7 +26,7 @@ pub fn draw_scene(pen: Pen, batch: Batch, motion: Motion, look: Look) {
   draw_hanging(pen, batch, motion, look)
   draw_puffs(pen, motion)
   pot.draw_glass(pen, excess, swell, seconds)
-  room.draw_rail(pen, reach, motion.depth)
+  room.draw_spool(pen, motion.depth)
 }
 
 fn draw_hanging(pen: Pen, batch: Batch, motion: Motion, look: Look) {
