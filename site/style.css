@@ -27,7 +27,7 @@ body { background: var(--wall) }
   position: relative;
   box-sizing: border-box;
   height: 100dvh;
-  min-height: 44rem;
+  min-height: 22rem;
   padding: 2.6rem 1.5rem 2.2rem;
   background: var(--wall);
   color: var(--cream);
@@ -37,6 +37,8 @@ body { background: var(--wall) }
 }
 
 .side { display: flex; flex-direction: column; gap: 0.9rem; position: relative; min-width: 0 }
+.side.left { overflow-y: auto; scrollbar-width: thin }
+.side.left > * { flex: none }
 .side.right { grid-column: 3 }
 .side > :last-child { margin-top: auto }
 
@@ -56,7 +58,8 @@ h2 { font-family: var(--font-heading) }
 .masthead h1 { margin: 0; font-size: 2.2rem; line-height: 1; color: var(--gold); white-space: nowrap }
 .masthead small { display: block; font-size: 1.05rem; font-style: italic; font-weight: 400; color: var(--faint) }
 
-.toggles { display: flex; gap: 0.2rem }
+.toggles { display: flex; gap: 0.3rem; margin: 0.25rem }
+.toggles [aria-pressed="true"] { background: #ffffff1c; color: var(--gold) }
 
 .controls {
   display: grid;
@@ -87,6 +90,7 @@ h2 { font-family: var(--font-heading) }
 @media (hover: none) { .dip kbd { display: none } }
 
 dialog { border: 1px solid var(--line); border-radius: 20px; background: var(--wall); color: var(--cream) }
+dialog button:not(.primary, .plain, .ghost) { background: #ffffff1c }
 dialog::backdrop { background: #0a0510c0 }
 
 .stars { color: #ffffff30; white-space: nowrap }
@@ -94,3 +98,35 @@ dialog::backdrop { background: #0a0510c0 }
 
 /* A toast mustn't cover the button that's being held. */
 .toasts { --toasts-inset: 2.6rem calc(50vw - min(11rem, 46vw)) auto auto }
+
+@media (max-height: 46rem) {
+  .kitchen { padding-block: 2rem 1.2rem }
+  .side { gap: 0.5rem }
+  .masthead h1 { font-size: 1.6rem }
+  .masthead small { display: inline }
+}
+
+/* On a phone the ticket hangs beside the pot, with the button under both. The rest scrolls. */
+@media (max-width: 52rem) {
+  .kitchen {
+    --ticket: max(9.6rem, 36vw);
+    grid-template: auto clamp(27rem, 100svh - 16rem, 135vw) auto auto auto / var(--ticket) minmax(0, 1fr);
+    gap: 0.35rem;
+    height: auto;
+    padding: 0 0.5rem 1.5rem;
+    overflow-x: clip;
+  }
+
+  .side { display: contents }
+  .side > :last-child { margin-top: 0 }
+  .masthead, .controls { grid-column: 1 / -1 }
+  .masthead { align-items: center }
+  .masthead h1 { font-size: 1.5rem }
+  .masthead small { display: inline }
+
+  /* The canvases run off the right edge, which puts the pot in the middle of the room that's left. */
+  .room, .stage { grid-area: 2 / 1 / 3 / -1; left: -0.5rem; width: calc(100vw + var(--ticket)) }
+
+  .controls { grid-row: 3; gap: 0.35rem; padding: 0.5rem 0.6rem }
+  .dip { height: 3.1rem }
+}

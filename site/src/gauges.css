@@ -27,3 +27,12 @@
 .ledger dl div { display: flex; flex-direction: column-reverse }
 .ledger dd { margin: 0; font-size: 1.1rem; font-weight: 700; font-variant-numeric: tabular-nums; color: var(--share) }
 .ledger dt { font-size: 0.78rem; color: var(--faint) }
+
+@media (max-height: 46rem) {
+  .ledger { padding-block: 0.5rem }
+}
+
+@media (max-width: 52rem) {
+  .forecast { height: 3.8rem }
+  .ledger { grid-area: 4 / 1 / auto / -1; margin-bottom: 0.8rem }
+}

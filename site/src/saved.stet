@@ -28,5 +28,10 @@ pub fn add_stick(stick: Stick) {
 pub fn remove_stick(key: Str) { @saved_sticks.remove(key) }
 pub fn restore_stick(key: Str, stick: Stick) { @saved_sticks.set(key, stick) }
 
-pub fn toggle_sound() { @saved_settings.change(it => it.has_sound = not it.has_sound) }
-pub fn toggle_grains() { @saved_settings.change(it => it.shows_grains = not it.shows_grains) }
+pub fn toggle_sound() {
+  @saved_settings.change(it => it.has_sound = not it.has_sound)
+}
+
+pub fn toggle_grains() {
+  @saved_settings.change(it => it.shows_grains = not it.shows_grains)
+}

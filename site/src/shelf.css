@@ -1,4 +1,4 @@
-.shelf { --row: 8.3rem; display: flex; flex: 1; flex-direction: column; position: relative; min-height: 0 }
+.shelf { --row: 8.3rem; display: flex; flex: 1; flex-direction: column; position: relative; min-height: 0; overflow: hidden }
 
 h2 { margin: 0 0 0.3rem; font-size: 1.2rem }
 h2 small { margin-left: 0.3rem; font: 0.8rem var(--font-sans); letter-spacing: 0; color: var(--faint) }
@@ -48,3 +48,7 @@ li:nth-child(3n) .jar::after { top: 18%; left: 50%; animation-delay: 2s }
 
 @keyframes twinkle { 10% { scale: 1.2 } 20% { scale: 0 } }
 @media (prefers-reduced-motion: reduce) { .jar::after { animation: none } }
+
+@media (max-width: 52rem) {
+  .shelf { grid-area: 5 / 1 / auto / -1 }
+}

@@ -8,18 +8,14 @@ import ./shop
 import ./stars { StarRow }
 import ./words
 
-fn sparkle(canvas: HTMLCanvasElement, stick: Stick) {
-  pen = canvas.get_context("2d") else return
-  loop {
-    now = await Window.next_frame()
-    portrait.draw_portrait(pen, stick.gems, stick.flavor.hue, now / 1000.0)
-  }
-}
-
 // The children are its buttons.
 pub view Showcase(stick: Stick, children: view()) {
   <dialog.Dialog class="showcase" aria-label={stick.title()} on.close={shop.close()}>
-    <canvas role="img" aria-label="The candy" on.mount={await sparkle(element, stick)}></canvas>
+    <canvas
+      role="img"
+      aria-label="The candy"
+      on.mount={await portrait.sparkle(element, stick.gems, stick.flavor.hue)}
+    ></canvas>
     <div class="details">
       <h2>{stick.title()}</h2>
       <Verdict stick={stick}/>

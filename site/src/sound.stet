@@ -39,7 +39,9 @@ pub fn fizz() { play(1100.0, 0.018, 0.07, bend: 1.8) }
 pub fn chime(crystal: Int) { play(2.0 * note(crystal * 5), 0.02, 0.5) }
 
 // A bigger piece has a lower voice.
-pub fn plunk(grains: Int) { play(120.0 + 1800.0 / F64(grains).sqrt(), 0.14, 0.35, bend: 0.5) }
+pub fn plunk(grains: Int) {
+  play(120.0 + 1800.0 / F64(grains).sqrt(), 0.14, 0.35, bend: 0.5)
+}
 
 pub fn warn() {
   for i in 0..2 { play(440.0, 0.08, 0.1, delay: 0.12 * F64(i)) }

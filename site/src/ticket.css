@@ -1,5 +1,6 @@
 .ticket {
   display: grid;
+  grid-template-columns: minmax(0, 1fr);
   gap: 0.6rem;
   padding: 1rem 1rem 1.3rem;
   border-radius: 6px 6px 0 0;
@@ -33,6 +34,36 @@ canvas { flex: none; width: 5.4rem; height: 8.4rem; border-radius: 8px; backgrou
 .bonuses li { margin: 0 }
 .bonuses .lost { color: var(--pencil); text-decoration: line-through }
 
-footer { display: flex; gap: 0.4rem }
+footer { display: flex; flex-wrap: wrap; gap: 0.4rem }
 footer > :first-child { flex: 1 }
+footer button { background: #35203a14 }
 footer .primary { border-color: #12733f; background: #12733f; color: #fff; font-weight: 700 }
+
+@media (max-height: 46rem) {
+  .ticket { gap: 0.35rem; padding-top: 0.7rem }
+  canvas { width: 4.3rem; height: 6.7rem }
+  .wishes li { padding: 0.15rem 0 }
+}
+
+@media (max-width: 52rem) {
+  .ticket { grid-area: 2 / 1; align-self: start; position: relative; gap: 0.4rem; max-height: 100%; padding: 0.6rem 0.55rem 1rem; overflow-y: auto; font-size: 0.85rem }
+  h2 { font-size: 1.2rem }
+  .wishes li { gap: 0.25rem; padding: 0.2rem 0; line-height: 1.15 }
+  .wishes small { display: block; font-size: 0.72rem; white-space: nowrap }
+  .wishes b { font-size: 0.95rem }
+  .tip { font-size: 0.8rem }
+  .tip :global(svg) { display: none }
+  footer > * { flex: 1 }
+  footer > :first-child { flex-basis: 100%; padding-inline: 0; font-size: 0.85rem }
+}
+
+@media (max-width: 36rem) {
+  header { display: block }
+  blockquote { display: none }
+  canvas { display: block; width: 100%; height: 6rem }
+  .wishes li { font-size: 0.78rem }
+}
+
+@media (max-width: 36rem) and (max-height: 48rem) {
+  canvas { display: none }
+}

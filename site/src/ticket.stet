@@ -16,10 +16,12 @@ fn grow_sample(canvas: HTMLCanvasElement, order: Order) {
   pen = canvas.get_context("2d") else return
   var cook = Cook(order)
   while not cook.is_done() {
-    _ = await Window.next_frame()
+    now = await Window.next_frame()
     for _ in 0..sample_ticks_a_frame { cook.work() }
-    portrait.draw_portrait(pen, cook.batch.gems(), order.flavor.hue, 0.0)
+    portrait.draw_portrait(pen, cook.batch.gems(), order.flavor.hue, now / 1000.0)
   }
+
+  await portrait.sparkle(canvas, cook.batch.gems(), order.flavor.hue)
 }
 
 pub view Ticket() {

@@ -43,6 +43,11 @@ pub fn draw_gem(pen: Pen, gem: Gem, hue: F64, light: Point) {
     corner => center.toward(corner, 0.56) + Point { x: -0.07, y: -0.1 } * gem.radius()
   )
   pen.line_join = :round
+  pen.line_width = 0.7
+  pen.stroke_style = hsl(hue - 8.0, 85.0, 22.0, 0.45)
+  trace_polygon(pen, gem.corners)
+  pen.stroke()
+
   pen.line_width = 0.22
   pen.stroke_style = hsl(hue, 100.0, 92.0, 0.4)
   for i, corner in gem.corners {

@@ -8,7 +8,8 @@ import ./pen { Pen, hsl, scatter }
 
 pub fn draw_grains(pen: Pen, batch: Batch, hue: F64) {
   for crystal in batch.crystals {
-    pen.fill_style = hsl(hue + 70.0 * (scatter(crystal.id) - 0.5), 85.0, 42.0 + 30.0 * scatter(crystal.id, 1.0))
+    pen.fill_style =
+      hsl(hue + 70.0 * (scatter(crystal.id) - 0.5), 85.0, 42.0 + 30.0 * scatter(crystal.id, 1.0))
     pen.begin_path()
     for site in crystal.sites {
       center = center_of(site)

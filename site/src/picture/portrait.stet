@@ -6,7 +6,7 @@ import ./candy
 import ./pen { Pen, clear_to_fit, draw_glow }
 
 // The part of the grid that's shown, in sites. All sticks share it, so their sizes can be compared.
-const frame = Point { x: 74.0, y: 116.0 }
+const frame = Point { x: 74.0, y: 123.0 }
 const headroom = 11.0
 
 pub fn draw_portrait(pen: Pen, gems: [Gem], hue: F64, seconds: F64) {
@@ -19,4 +19,13 @@ pub fn draw_portrait(pen: Pen, gems: [Gem], hue: F64, seconds: F64) {
   candy.draw_string(pen, -headroom)
   candy.draw_gems(pen, gems, hue, seconds)
   candy.draw_glints(pen, gems, seconds)
+}
+
+// Keeps a portrait sparkling for as long as its canvas is on the page.
+pub fn sparkle(canvas: HTMLCanvasElement, gems: List<Gem>, hue: F64) {
+  pen = canvas.get_context("2d") else return
+  loop {
+    now = await Window.next_frame()
+    draw_portrait(pen, gems, hue, now / 1000.0)
+  }
 }

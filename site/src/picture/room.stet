@@ -25,7 +25,8 @@ pub fn draw_room(pen: Pen) {
   reach = frame_scene(pen)
   draw_tiles(pen, reach)
   draw_glow(pen, Point { y: 170.0 }, 400.0, 28.0, 0.16)
-  pen.fill_style = gradient(pen, Point { y: counter_y }, Point { y: height }, ["#8a5a3c", "#4b2c20"])
+  pen.fill_style =
+    gradient(pen, Point { y: counter_y }, Point { y: height }, ["#8a5a3c", "#4b2c20"])
   pen.fill_rect(-reach, counter_y, reach * 2.0, height)
   pen.fill_style = gradient(pen, Point { y: rail_y - 4.0 }, Point { y: rail_y + 4.0 }, brass)
   pen.fill_rect(-reach, rail_y - 4.0, reach * 2.0, 8.0)

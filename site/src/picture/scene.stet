@@ -40,7 +40,13 @@ fn draw_hanging(pen: Pen, batch: Batch, motion: Motion, look: Look) {
   pen.rotate((sway + shiver) / (drop + 120.0))
   pen.translate(0, drop)
   pen.scale(layout.site_size, layout.site_size)
-  draw_glow(pen, Point { y: 46.0 }, 66.0, look.hue, min(F64(batch.sugar.on_string()) / 5000.0, 0.34))
+  draw_glow(
+    pen,
+    Point { y: 46.0 },
+    66.0,
+    look.hue,
+    min(F64(batch.sugar.on_string()) / 5000.0, 0.34),
+  )
   candy.draw_string(pen, -drop / layout.site_size, batch.soak_share())
   if look.shows_grains {
     grains.draw_grains(pen, batch, look.hue)
