@@ -40,7 +40,7 @@ pub table tip_for(order: Order) -> Str {
   :hoarfrost   => "Cold syrup showers the string with seeds. Stay out of the warm."
   :pebbles     => "Grow it, then dip for about a second while the syrup is warm."
   :boulders    => "Frost smothers big crystals. Rinse it off in every warm spell."
-  :teardrop    => "Tap the button quickly, so that only the tip stays under."
+  :teardrop    => "A short press dips only the tip. Keep them coming while it’s cool."
   :sugared     => "Grow the large ones first, and finish with cold dips."
   :solitaire   => "Longer warm dips thin out its rivals. Watch the string’s heat."
   :chandelier  => "Syrup thins as the candy grows, so cool spells get shorter."

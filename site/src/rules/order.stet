@@ -21,7 +21,7 @@ pub table Order | title: Str      | flavor: Flavor | par: Int {
   hoarfrost     | "Hoarfrost"     | :mint          | 30
   pebbles       | "River Pebbles" | :lime          | 35
   boulders      | "Boulders"      | :cherry        | 55
-  teardrop      | "Teardrop"      | :blueberry     | 45
+  teardrop      | "Teardrop"      | :blueberry     | 55
   sugared       | "Sugared Gems"  | :peach         | 65
   solitaire     | "Solitaire"     | :violet        | 80
   chandelier    | "Chandelier"    | :rose          | 105
@@ -32,7 +32,7 @@ pub table wishes_of(order: Order) -> List<Wish> {
   :hoarfrost   => [:at_least(:tiny, 90), :at_most(:large, 0)]
   :pebbles     => [:at_least(:grains, 700), :at_most(:tiny, 3)]
   :boulders    => [:at_least(:large, 5), :at_most(:tiny, 3)]
-  :teardrop    => [:at_least(:grains, 1400), :at_least(:percent_low, 80)]
+  :teardrop    => [:at_least(:grains, 1200), :at_least(:percent_low, 80)]
   :sugared     => [:at_least(:large, 5), :at_least(:tiny, 80)]
   :solitaire   => [:at_least(:biggest, 500), :at_most(:tiny, 3)]
   :chandelier  => [:at_least(:grains, 3000), :at_least(:large, 6), :at_most(:tiny, 2)]

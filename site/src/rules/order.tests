@@ -4,8 +4,8 @@ test "an order is filled only if every wish is met" {
   expect not Order.boulders.is_filled_by(Texture { large: 5, tiny: 4 })
   expect Order.solitaire.is_filled_by(Texture { biggest: 500 })
   expect not Order.solitaire.is_filled_by(Texture { grains: 900, biggest: 499 })
-  expect Order.teardrop.is_filled_by(Texture { grains: 1500, low_grains: 1200 })
-  expect not Order.teardrop.is_filled_by(Texture { grains: 1500, low_grains: 1199 })
+  expect Order.teardrop.is_filled_by(Texture { grains: 1200, low_grains: 960 })
+  expect not Order.teardrop.is_filled_by(Texture { grains: 1200, low_grains: 959 })
 }
 
 fn stars(grains: Int, seconds: Int, worst_drop: Int) -> Stars {

@@ -18,3 +18,16 @@ test "holding the button down for good never grows boulders" {
     expect not Order.boulders.is_filled_by(texture_of(batch.crystals))
   }
 }
+
+// The recipe holds the string at half depth by pressing on every other tick, which nobody could.
+test "a teardrop can be made in time with short presses at a human pace" {
+  set_time_limit(2m)
+  press_ticks = each(7, 8)
+  var batch = Batch(1)
+  while batch.seconds() < Order.teardrop.par
+      and not Order.teardrop.is_filled_by(texture_of(batch.crystals)) {
+    _ = batch.tick(batch.zone() != :warm and batch.clock % (2 * press_ticks) < press_ticks)
+  }
+
+  expect Order.teardrop.is_filled_by(texture_of(batch.crystals))
+}
