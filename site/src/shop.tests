@@ -87,3 +87,15 @@ test "two tabs share one shelf" {
   wait(1s)
   expect shelved(first) == 2 and shelved(second) == 2
 }
+
+test "a Space that's still held when a stick is shown doesn't dismiss it" {
+  tab = open_kitchen()
+  tab.key_down("space")
+  wait(2s)
+  tab.click("Shelve it unfinished")
+  tab.key_repeat("space")
+  tab.key_up("space")
+  expect tab.is_visible("Back to the stove")
+  tab.press("space")
+  expect not tab.is_visible("Back to the stove")
+}

@@ -25,7 +25,8 @@ pub view Showcase(stick: Stick, children: view()) {
         <div><dt>"Biggest"</dt><dd>{stick.biggest().with_commas()}</dd></div>
         <div><dt>"Time"</dt><dd>{words.minutes_and_seconds(stick.seconds)}</dd></div>
       </dl>
-      <footer>children()</footer>
+      // The key that was dipping the string may still be down, and mustn't press a button.
+      <footer on.keydown={if event.repeat and event.key != "Tab" { event.prevent_default() }}>children()</footer>
     </div>
   </dialog.Dialog>
 }
