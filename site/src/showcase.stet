@@ -26,7 +26,9 @@ pub view Showcase(stick: Stick, children: view()) {
         <div><dt>"Time"</dt><dd>{words.minutes_and_seconds(stick.seconds)}</dd></div>
       </dl>
       // The key that was dipping the string may still be down, and mustn't press a button.
-      <footer on.keydown={if event.repeat and event.key != "Tab" { event.prevent_default() }}>children()</footer>
+      <footer on.keydown={if event.repeat and event.key != "Tab" { event.prevent_default() }}>
+        children()
+      </footer>
     </div>
   </dialog.Dialog>
 }

@@ -79,6 +79,9 @@ pub fn Batch.gems(self) -> List<Gem> { @crystals.map(crystal => @gem_of(crystal)
 
 // Returns what fell from the string.
 pub fn Batch.tick(edit self, is_held_down: Bool) -> List<Crystal> {
+  // A string that's in the air neither gains nor loses a grain.
+  claim if not @is_dipped() { @sugar.grains == (old @sugar).grains and result.is_empty() }
+
   @clock += 1
   if is_held_down or @age > 0 { @age += 1 }
   @depth = (@depth + if is_held_down { rows_a_tick } else { -rows_a_tick }).clamp(0, travel)

@@ -1,8 +1,10 @@
 // A gem is all that's needed to draw a crystal, whether it's on the string or on the shelf.
 import ./point { Point }
+import ./sugar { total_grains }
 
 // The corners are in clockwise order, and are measured in sites from the top of the string.
-pub data Gem { size: Int, corners: List<Point> } where corners.size >= 3
+pub data Gem { size: Int where 1 <= it <= total_grains, corners: List<Point> }
+  where corners.size >= 3
 
 pub fn Gem.center(self) -> Point {
   var total = Point {}

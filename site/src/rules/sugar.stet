@@ -153,6 +153,14 @@ pub fn Sugar.melt(edit self, sites: [Site]) -> Grains {
     @grains[site] == if is_held(left, site) { left[site] } else { none }
   }
 
+  // Nothing falls unless something has melted, and a grain that's on the string itself never does.
+  claim if sites.is_empty() { @grains == old @grains }
+  claim every site: Site {
+    every beside: Site {
+      if touches(site, beside) and is_string(beside) { result[site] is none }
+    }
+  }
+
   // What fell is at the bottom, so by the total, what melted is in the syrup.
   claim @fallen == old @fallen + grain_count(result)
   claim @seeded == old @seeded
