@@ -1,0 +1,48 @@
+import test_tabs { BrowserTab, css, role, wait }
+import ./helpers { open_kitchen }
+
+with test_tabs
+
+fn gem_json(size: Int) -> Text {
+  `{"size":SIZE,"corners":[{"x":-9,"y":30},{"x":9,"y":30},{"x":0,"y":50}]}`.replace(
+    "SIZE",
+    "{size}",
+  )
+}
+
+// Saves a stick as an earlier visit would have.
+fn store_stick(tab: BrowserTab, order: Str, day: Int, sizes: [Int]) {
+  text = `{"order":"ORDER","flavor":"cherry","stars":2,"seconds":47,"worst_drop":20,"gems":[GEMS],"made_at":"2027-01-DAYT12:00:00Z"}`
+    .replace("ORDER", order)
+    .replace("GEMS", sizes.map(gem_json).join(","))
+    .replace("DAY", day.zero_pad(2))
+  tab.store_file("sticks/{order}", text.bytes)
+}
+
+test "the shelf has the newest stick first, and each shows its own figures" {
+  tab = open_kitchen()
+  store_stick(tab, "boulders", 2, [130, 1200, 4])
+  store_stick(tab, "pebbles", 3, [50])
+  store_stick(tab, "solitaire", 1, [600])
+  tab.reload()
+  wait(0.5s)
+  names = List.filled_by(3, i => tab.name_of(css("li:nth-child({i + 1}) > .jar")))
+  expect names == ["River Pebbles", "Boulders", "Solitaire"]
+
+  tab.click(role(:button, "Boulders"))
+  expect tab.texts(css("dialog dd")) == ["1,334", "3", "1,200", "0:47"]
+  expect tab.texts(css(".missed")) == ["Dropped only tiny ones"]
+  wait(0.5s)
+  box = tab.bounding_box(css("dialog canvas"))
+  cherry = tab.color_at(css("dialog canvas"), box.width / 2.0 + 8.0, box.height * 47.0 / 123.0)
+  expect cherry.a > 200 and cherry.r > cherry.g + 60
+}
+
+test "a damaged stick is left off the shelf, and the others are still there" {
+  tab = open_kitchen()
+  store_stick(tab, "boulders", 2, [-5])
+  store_stick(tab, "pebbles", 3, [50])
+  tab.reload()
+  wait(0.5s)
+  expect tab.texts(css(".shelf h2")) == ["Your shelf 1 stick"]
+}
