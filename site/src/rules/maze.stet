@@ -33,7 +33,6 @@ pub fn flood(maze: Maze) -> List<Bool> {
   var is_found = maze.map(ground => ground == :start)
   var waiting = List<Site>()
   for site in 0..site_count {
-    invariant every seen in waiting { is_found[seen] }
     invariant every seen in 0..site {
       if is_found[seen] { waiting.has(seen) }
     }
@@ -41,8 +40,8 @@ pub fn flood(maze: Maze) -> List<Bool> {
     if is_found[site] { waiting.push(site) }
   }
 
-  proof starts_are_reachable(maze)
   while waiting.pop() is some(site) {
+    // Only what can be reached is found, and each site that's found is explored or waiting to be.
     invariant is_sound(maze, is_found)
     invariant every seen in waiting { is_found[seen] }
     invariant every seen: Site { waiting.has(seen) or is_explored(maze, is_found, seen) }

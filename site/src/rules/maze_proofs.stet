@@ -21,18 +21,7 @@ spec fn is_explored(maze: Maze, is_found: [Bool], site: Site) -> Bool {
   }
 }
 
-pub proof fn starts_are_reachable(maze: Maze) {
-  claim every site: Site {
-    if maze[site] == :start { is_reachable(maze, site) }
-  }
-
-  prove every site: Site {
-    if maze[site] == :start { is_reachable(maze, site) }
-  } by {
-    witness(maze, site, Steps { count: 0 })
-  }
-}
-
+// One walk is enough to show that a site can be reached.
 proof fn witness(maze: Maze, site: Site, steps: Steps) {
   require is_within(maze, site, steps.count)
   claim is_reachable(maze, site)
@@ -54,6 +43,7 @@ pub proof fn step_on(maze: Maze, site: Site, next: Site) {
   }
 }
 
+// Once every site has been explored, no walk can leave the ones that were found.
 proof fn none_is_missed(maze: Maze, is_found: [Bool]) {
   require is_sound(maze, is_found) and every site: Site { is_explored(maze, is_found, site) }
   claim every site: Site {

@@ -232,7 +232,6 @@ fn attach(edit grains: Grains, bud: Bud, footing: Site) {
   }
 
   grains[bud.site] = bud.crystal
-  proof maze.starts_are_reachable(solids(grains))
   proof maze.walks_survive(solids(old grains), solids(grains))
   proof maze.step_on(solids(grains), footing, bud.site)
 }
