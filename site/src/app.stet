@@ -1,4 +1,5 @@
 import widgets/toasts
+import widgets/tooltips
 import ./gauges { Ledger, Thermometer }
 import ./kitchen
 import ./order_book { OrderBook }
@@ -42,6 +43,7 @@ view Page() {
     </div>
     <OpenDialog/>
     <toasts.ToastList/>
+    <tooltips.Tooltips/>
   </main>
 }
 

@@ -1,4 +1,4 @@
-// The sticks that have been made, hanging in rows.
+// The sticks that have been made, each in its jar.
 import browser
 import ./picture/portrait
 import ./rules/stick { Stick }
@@ -25,7 +25,7 @@ fn paint(canvas: HTMLCanvasElement, stick: Stick) {
 }
 
 view Jar(stick: Stick, on.open) {
-  <button class="plain jar" aria-label={stick.title()} title={stick.title()} on.click={on.open()}>
+  <button class="plain jar" aria-label={stick.title()} data-tip={stick.title()} on.click={on.open()}>
     <canvas on.mount={paint(element, stick)}></canvas>
     if stick.stars > 0 { <StarRow stars={stick.stars}/> }
   </button>

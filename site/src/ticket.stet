@@ -54,7 +54,7 @@ view Buttons() {
     <button
       class="icon"
       aria-label="Start over"
-      title="Start over"
+      data-tip="Start over"
       on.click={shop.take_on(kitchen.job)}
     >
       <Icon name={icons.rotate_ccw}/>

@@ -6,7 +6,7 @@ pub view Toggles() {
     <button
       class="ghost icon"
       aria-label="Show the grains"
-      title="Show each grain, and the exposed faces"
+      data-tip="Show each grain, and the exposed faces"
       aria-pressed={saved.settings.shows_grains}
       on.click={saved.toggle_grains()}
     >
@@ -15,7 +15,7 @@ pub view Toggles() {
     <button
       class="ghost icon"
       aria-label="Sound"
-      title="Sound"
+      data-tip="Turn the sound on or off"
       aria-pressed={saved.settings.has_sound}
       on.click={saved.toggle_sound()}
     >

@@ -35,3 +35,10 @@ test "the grains' exposed faces are marked in the syrup, and there are none in t
   wait(3s)
   expect white_marks(tab, 77.0) == 0
 }
+
+test "a button that has only an icon says what it does" {
+  tab = open_kitchen()
+  tab.hover("Show the grains")
+  wait(1s)
+  expect tab.is_visible("Show each grain, and the exposed faces")
+}
