@@ -59,19 +59,23 @@ pub fn pause() {
 
 pub fn resume() { @is_paused = false }
 
+// Time that has passed, but hasn't yet made a whole tick. It has to outlast a pause, or the forecast
+// would creep ahead of the stove.
+var seconds_owed = 0.0
+
 task run_stove {
   run while not @is_paused
 
-  var last_frame = await Window.next_frame(), owed = 0.0
+  var last_frame = await Window.next_frame()
   loop {
     now = await Window.next_frame()
 
     // A hidden tab gets no frames, so a long gap counts as a short one.
     seconds = min(now - last_frame, 250.0) / 1000.0
     last_frame = now
-    owed += seconds
-    while owed >= tick_seconds {
-      owed -= tick_seconds
+    @seconds_owed += seconds
+    while @seconds_owed >= tick_seconds {
+      @seconds_owed -= tick_seconds
       tick()
     }
 
