@@ -96,8 +96,8 @@ dialog::backdrop { background: #0a0510c0 }
 .stars { color: #ffffff30; white-space: nowrap }
 .stars .earned { color: var(--gold) }
 
-/* A toast mustn't cover the button that's being held. */
-.toasts { --toasts-inset: 2.6rem calc(50vw - min(11rem, 46vw)) auto auto }
+/* A toast mustn't cover the candy, or the button that's being held. */
+.toasts { --toasts-inset: auto calc(50vw - 11rem) 0 auto }
 
 @media (max-height: 46rem) {
   .kitchen { padding-block: 2rem 1.2rem }
@@ -129,4 +129,5 @@ dialog::backdrop { background: #0a0510c0 }
 
   .controls { grid-row: 3; gap: 0.35rem; padding: 0.5rem 0.6rem }
   .dip { height: 3.1rem }
+  .toasts { --toasts-inset: 0 0 auto auto }
 }

@@ -8,7 +8,7 @@
   color: #35203a;
   --pencil: #6d5668;
   /* The bottom edge is torn off a pad. */
-  mask: conic-gradient(from -45deg at bottom, #0000, #000 1deg 89deg, #0000 90deg) 50% / 14px 100%;
+  mask: conic-gradient(from -45deg at bottom, #0000, #000 1deg 89deg, #0000 90deg) 50% 1px / 14px 100% repeat-x;
 }
 
 .ticket p, .ticket ul { margin: 0; padding: 0; list-style: none }
