@@ -59,8 +59,8 @@ pub fn pause() {
 
 pub fn resume() { @is_paused = false }
 
-// Time that has passed, but hasn't yet made a whole tick. It has to outlast a pause, or the forecast
-// would creep ahead of the stove.
+// Time that has passed, but hasn't yet made a whole tick. It has to outlast a pause, or the
+// forecast would creep ahead of the stove.
 var seconds_owed = 0.0
 
 task run_stove {

@@ -25,7 +25,12 @@ fn paint(canvas: HTMLCanvasElement, stick: Stick) {
 }
 
 view Jar(stick: Stick, on.open) {
-  <button class="plain jar" aria-label={stick.title()} data-tip={stick.title()} on.click={on.open()}>
+  <button
+    class="plain jar"
+    aria-label={stick.title()}
+    data-tip={stick.title()}
+    on.click={on.open()}
+  >
     <canvas on.mount={paint(element, stick)}></canvas>
     if stick.stars > 0 { <StarRow stars={stick.stars}/> }
   </button>
