@@ -59,7 +59,24 @@ pub fn Wish.is_met(self, texture: Texture) -> Bool {
   }
 }
 
+// What each customer asks for. This is written apart from the wishes, so that a slip in those, or
+// in how they're measured, can't go unnoticed.
+pub spec fn is_what_was_asked(order: Order, texture: Texture) -> Bool {
+  match order {
+    :first_taste => texture.grains >= 1000
+    :hoarfrost => texture.tiny >= 90 and texture.large <= 0
+    :pebbles => texture.grains >= 700 and texture.tiny <= 3
+    :boulders => texture.large >= 5 and texture.tiny <= 3
+    :teardrop => texture.grains >= 1200 and 5 * texture.low_grains >= 4 * texture.grains
+    :sugared => texture.large >= 5 and texture.tiny >= 80
+    :solitaire => texture.biggest >= 500 and texture.tiny <= 3
+    :chandelier => texture.grains >= 3000 and texture.large >= 6 and texture.tiny <= 2
+  }
+}
+
 pub fn Order.is_filled_by(self, texture: Texture) -> Bool {
+  claim result == is_what_was_asked(self, texture)
+
   // No customer takes a bare string.
   claim if texture == Texture {} { not result }
 
@@ -71,6 +88,7 @@ pub type Stars = Int where 0 <= it <= 3
 // A filled order earns one star, another for speed, and another if only tiny crystals fell.
 pub fn Order.stars_for(self, texture: Texture, seconds: Int, worst_drop: Int) -> Stars {
   claim (result > 0) == @is_filled_by(texture)
+  claim (result > 1) == (@is_filled_by(texture) and (seconds <= @par or worst_drop < tiny_below))
   claim (result == 3) == (@is_filled_by(texture) and seconds <= @par and worst_drop < tiny_below)
 
   if not @is_filled_by(texture) { return 0 }
