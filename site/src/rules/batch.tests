@@ -78,6 +78,109 @@ test "dipping only the tip leaves the top of the string alone" {
   expect batch.sugar.grains[..site_at(0, 52)] == top and batch.sugar.on_string() > before
 }
 
+test "a string that's hot through melts nothing above the surface" {
+  var batch = crowded_batch(each(1..4)), hot_ticks = 0
+  while batch.zone() == :warm {
+    before = batch.sugar.grains
+    fallen = batch.tick(batch.depth < 60)
+    for site in 0..site_at(0, min(batch.waterline(), rows - 1)) {
+      if batch.sugar.grains[site] == before[site] { continue }
+      expect fallen.any(piece => piece.id == before[site] and piece.sites.has(site))
+    }
+
+    if batch.soak_share() == 1.0 { hot_ticks += 1 }
+  }
+
+  expect hot_ticks >= 20
+}
+
+test "fallen pieces melt back whenever the syrup is warm, and at no other time" {
+  var batch = crowded_batch(1), warm_ticks = 0, cool_ticks = 0
+  hold(edit batch, 75)
+  while batch.is_dipped() { _ = batch.tick(false) }
+
+  dips_when_cool = each(false, true)
+  while batch.sugar.fallen > 0 and cool_ticks < 300 {
+    (before, balance) = (batch.sugar.fallen, batch.balance())
+    _ = batch.tick(dips_when_cool and batch.zone() == :cold)
+    if batch.temperature() > balance {
+      expect before - before / 50 - 1 <= batch.sugar.fallen < before
+      warm_ticks += 1
+    } else {
+      expect batch.sugar.fallen == before
+      cool_ticks += 1
+    }
+  }
+
+  expect warm_ticks > 100 and cool_ticks > 100
+}
+
+// Dips until the string is hot through, and returns how many ticks it spent in the syrup.
+fn heat_through(edit batch: Batch) -> Int {
+  var ticks = 0
+  while batch.soak_share() < 1.0 {
+    hold(edit batch, 1)
+    if batch.is_dipped() { ticks += 1 }
+  }
+
+  ticks
+}
+
+test "a string is hot through after 2.4 seconds, and takes half as long to cool in the air" {
+  var batch = crowded_batch(1)
+  expect heat_through(edit batch) == 48 and ticks_a_second == 20
+  expect batch.worst_drop < 20
+
+  var ticks_in_air = 0
+  while batch.soak_share() > 0.0 {
+    _ = batch.tick(false)
+    if not batch.is_dipped() { ticks_in_air += 1 }
+  }
+
+  expect ticks_in_air == 24
+}
+
+test "lifting for a moment doesn't make a hot string safe to dip again" {
+  var batch = crowded_batch(each(1..4))
+  hold(edit batch, 36)
+  while batch.is_dipped() { _ = batch.tick(false) }
+  expect batch.worst_drop < 20
+  hold(edit batch, 36)
+  expect batch.worst_drop >= 20
+}
+
+test "the warning comes in time to lift a string from the bottom of its dip" {
+  var batch = crowded_batch(each(1..4))
+  while not batch.is_slipping() { hold(edit batch, 1) }
+  expect batch.soak == 29
+
+  hold(edit batch, 8)  // The player takes 0.4 seconds to let go.
+  while batch.is_dipped() {
+    _ = batch.tick(false)
+    expect batch.soak_share() < 1.0
+  }
+
+  expect batch.worst_drop < 20 and not batch.is_slipping()
+}
+
+fn size_of(crystals: [Crystal], id: Int) -> Int {
+  crystals.first_where(crystal => crystal.id == id)?.size() else 0
+}
+
+test "until the string is hot through, no crystal melts away before a smaller one" {
+  var batch = crowded_batch(each(1..4))
+  hold(edit batch, 10)
+  for _ in 0..30 {
+    before = batch.crystals.sorted_by(crystal => crystal.size())
+    fallen = batch.tick(true)
+    unmelted = before.map(crystal => {
+      size_of(batch.crystals, crystal.id) + size_of(fallen, crystal.id)
+    })
+
+    expect unmelted == unmelted.sorted()
+  }
+}
+
 // A plain model of what the string holds, which sweeps the grid until it finds no more.
 fn held_count(grains: Grains) -> Int {
   var held = Set<(Int, Int)>()
