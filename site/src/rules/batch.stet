@@ -1,6 +1,6 @@
 // One string's time over the pot, which moves on a tick at a time.
 import random { Rng }
-import ./crystal { Crystal, crystals_in }
+import ./crystal { Crystal, crystals_in, is_census }
 import ./gem { Gem }
 import ./grid { Site, rows, site_at, string_left }
 import ./growing
@@ -39,22 +39,29 @@ pub type Batch {
   habits: List<Habit> = [],
   rng: Rng,
 }
+  // Orders are judged by `crystals`, which is always just what's on the string.
+  claim is_census(@crystals, @sugar.grains)
+  claim @habits.size == @sugar.seeded
 
 // A string starts with a few small crystals, as if it had been rolled in sugar.
 pub fn Batch.new(seed: Int, clock: Int = 0) -> Batch {
-  var batch = Batch { sugar: Sugar(), clock, rng: random.new(seed) }
+  claim result.clock == clock and result.age == 0 and result.depth == 0 and result.soak == 0
+  claim result.sugar.fallen == 0 and result.worst_drop == 0
+
+  var sugar = Sugar(), habits = List<Habit>(), rng = random.new(seed)
   for i in 0..7 {
     column = if i % 2 == 0 { string_left - 1 } else { string_left + 2 }
-    batch.seed(site_at(column, 10 + 11 * i + batch.rng.below(5)), 0)
+    site = site_at(column, 10 + 11 * i + rng.below(5))
+    if sugar.seed(site, 0) { habits.push(Habit.random(site, edit rng)) }
   }
 
   for _ in 0..4 {
-    batch.crystals = crystals_in(batch.sugar.grains)
-    batch.grow(batch.sugar.wet_sites(0), 0, 1.0, 0.6)
+    buds = buds_of(crystals_in(sugar.grains), habits, sugar.wet_sites(0), 1.0, 0.6, edit rng)
+    sugar.grow(buds, 0)
   }
 
-  batch.crystals = crystals_in(batch.sugar.grains)
-  batch
+  crystals = crystals_in(sugar.grains)
+  Batch { sugar, crystals, clock, habits, rng }
 }
 
 pub fn Batch.seconds(self) -> Int { @age / ticks_a_second }
@@ -91,33 +98,38 @@ pub fn Batch.tick(edit self, is_held_down: Bool) -> List<Crystal> {
   if is_warm { @sugar.reclaim(@sugar.fallen.ceil_div(120)) }
   if not @is_dipped() { return [] }
 
-  var fallen = List<Crystal>()
-  if is_warm { fallen = @melt() } else { @crystallize() }
-  @crystals = crystals_in(@sugar.grains)
-  fallen
+  if is_warm { return @melt() }
+  @crystallize()
+  []
 }
 
 fn Batch.crystallize(edit self) {
   chill = (@balance() - @temperature()) / heat.cold_margin
-  wet = @sugar.wet_sites(@waterline())
+  waterline = @waterline()
+  wet = @sugar.wet_sites(waterline)
   if growing.seed_site(@sugar.grains, wet, chill, tick_seconds, edit @rng) is some(site) {
-    @seed(site, @waterline())
+    if @sugar.seed(site, waterline) { @habits.push(Habit.random(site, edit @rng)) }
   }
 
-  @grow(wet, @waterline(), chill, tick_seconds)
-}
-
-fn Batch.seed(edit self, site: Site, waterline: Int) {
-  if @sugar.seed(site, waterline) { @habits.push(Habit.random(site, edit @rng)) }
-}
-
-fn Batch.grow(edit self, wet: [Bool], waterline: Int, chill: F64, seconds: F64) {
-  var buds = List<Bud>()
-  for crystal in @crystals {
-    buds.append(growing.buds_for(crystal, @habits[crystal.id], wet, chill, seconds, edit @rng))
-  }
-
+  buds = buds_of(@crystals, @habits, wet, chill, tick_seconds, edit @rng)
   @sugar.grow(buds, waterline)
+  @crystals = crystals_in(@sugar.grains)
+}
+
+fn buds_of(
+  crystals: [Crystal],
+  habits: [Habit],
+  wet: [Bool],
+  chill: F64,
+  seconds: F64,
+  edit rng: Rng,
+) -> List<Bud> {
+  var buds = List<Bud>()
+  for crystal in crystals {
+    buds.append(growing.buds_for(crystal, habits[crystal.id], wet, chill, seconds, edit rng))
+  }
+
+  buds
 }
 
 fn Batch.melt(edit self) -> List<Crystal> {
@@ -135,6 +147,7 @@ fn Batch.melt(edit self) -> List<Crystal> {
   }
 
   fallen = crystals_in(@sugar.melt(sites))
+  @crystals = crystals_in(@sugar.grains)
   for piece in fallen { @worst_drop = max(@worst_drop, piece.size()) }
   fallen
 }

@@ -67,7 +67,7 @@ pub spec fn is_on_exposed_face(grains: Grains, waterline: Int, bud: Bud) -> Bool
 }
 
 pub fn Sugar.new() -> Sugar {
-  claim result.dissolved == total_grains
+  claim result.dissolved == total_grains and result.seeded == 0
 
   Sugar { grains: List.filled(site_count, none), dissolved: total_grains, fallen: 0, seeded: 0 }
 }

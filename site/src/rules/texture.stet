@@ -22,6 +22,10 @@ pub fn texture_of(crystals: [Crystal]) -> Texture {
   claim result.tiny == crystals.count(crystal => crystal.size() < tiny_below)
   claim result.large == crystals.count(crystal => crystal.size() >= large_from)
   claim result.tiny + result.medium + result.large == crystals.size
+  claim every crystal in crystals { crystal.size() <= result.biggest }
+  claim result.biggest == 0 or any crystal in crystals { crystal.size() == result.biggest }
+  claim result.low_grains
+    == crystals.sum(crystal => crystal.sites.count(site => 2 * row_of(site) >= string_rows))
 
   var texture = Texture {}
   for crystal in crystals {
