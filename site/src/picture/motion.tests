@@ -32,3 +32,14 @@ test "once the string is out, the picture settles on the true outlines" {
     expect (gem.corners[0] - shown[i].corners[0]).length() < 0.01
   }
 }
+
+test "the surface is drawn just where the rules put it, as the string goes down and up" {
+  var batch = Batch(1)
+  var motion = Motion(batch)
+  for tick in 0..24 {
+    _ = batch.tick(tick < 12)
+    motion.advance(batch, tick_seconds)
+    waterline_y = layout.string_top(motion.depth) + F64(batch.waterline()) * layout.site_size
+    expect (waterline_y - layout.surface_y).abs() < 0.01
+  }
+}

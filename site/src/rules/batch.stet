@@ -1,8 +1,9 @@
 // One string's time over the pot, which moves on a tick at a time.
 import random { Rng }
+import ./changes { has_come_loose, is_growth, is_melting }
 import ./crystal { Crystal, crystals_in, is_census }
 import ./gem { Gem }
-import ./grid { Site, rows, site_at, string_left }
+import ./grid { Site, row_of, rows, site_at, string_left }
 import ./growing
 import ./habit { Habit }
 import ./heat { Zone }
@@ -29,7 +30,7 @@ pub type Batch {
   // The stove's own clock, which runs on from one batch to the next.
   pub readonly clock: Int,
   // The ticks since the first dip.
-  pub readonly age: Int = 0,
+  pub readonly age: Int where it >= 0 = 0,
   // How many rows the string has been let down.
   pub readonly depth: Int where 0 <= it <= travel = 0,
   // How much heat the string has taken up, in ticks of warm syrup.
@@ -84,10 +85,57 @@ pub fn Batch.gem_of(self, crystal: Crystal) -> Gem {
 
 pub fn Batch.gems(self) -> List<Gem> { @crystals.map(crystal => @gem_of(crystal)) }
 
+// A tick moves the stove on first, and the sugar then feels that temperature.
+pub spec fn was_warm(before: Batch, after: Batch) -> Bool { after.temperature() > before.balance() }
+
+// Whether `worst` is the biggest of these pieces, or the earlier worst if none of them beats that.
+pub spec fn is_worst_drop(worst: Int, earlier: Int, pieces: [Crystal]) -> Bool {
+  worst >= earlier
+    and (every piece in pieces { piece.size() <= worst })
+    and (worst == earlier or any piece in pieces { piece.size() == worst })
+}
+
 // Returns what fell from the string.
 pub fn Batch.tick(edit self, is_held_down: Bool) -> List<Crystal> {
   // A string that's in the air neither gains nor loses a grain.
   claim if not @is_dipped() { @sugar.grains == (old @sugar).grains and result.is_empty() }
+
+  // Cool syrup only adds and warm syrup only takes, each under the surface as it now stands.
+  claim if was_warm(old self, self) {
+    is_melting((old @sugar).grains, @sugar.grains, waterline_at(@depth), result)
+  } else {
+    is_growth((old @sugar).grains, @sugar.grains, waterline_at(@depth), (old @sugar).seeded)
+      and result.is_empty()
+  }
+
+  claim every piece in result { has_come_loose(piece, (old @sugar).grains, @sugar.grains) }
+
+  // What falls goes to the bottom. What lay there melts back when the syrup is warm, and only then.
+  claim if was_warm(old self, self) and (old @sugar).fallen > 0 {
+    0 <= @sugar.fallen - result.sum(piece => piece.size()) < (old @sugar).fallen
+  } else {
+    @sugar.fallen - result.sum(piece => piece.size()) == (old @sugar).fallen
+  }
+
+  // The string takes up heat only in warm syrup, and loses it twice as fast anywhere else.
+  claim @soak
+    == if was_warm(old self, self) and @is_dipped() {
+      min(old @soak + 1, soak_limit)
+    } else {
+      max(old @soak - 2, 0)
+    }
+
+  // The two figures that stars are given for.
+  claim @age == if old @age == 0 and not is_held_down { 0 } else { old @age + 1 }
+  claim is_worst_drop(@worst_drop, old @worst_drop, result)
+
+  claim @clock == old @clock + 1
+  claim @depth
+    == if is_held_down {
+      min(old @depth + rows_a_tick, travel)
+    } else {
+      max(old @depth - rows_a_tick, 0)
+    }
 
   @clock += 1
   if is_held_down or @age > 0 { @age += 1 }
@@ -104,6 +152,10 @@ pub fn Batch.tick(edit self, is_held_down: Bool) -> List<Crystal> {
 }
 
 fn Batch.crystallize(edit self) {
+  claim is_growth((old @sugar).grains, @sugar.grains, waterline_at(@depth), (old @sugar).seeded)
+  claim @sugar.fallen == (old @sugar).fallen and @worst_drop == old @worst_drop
+  claim (@clock, @age, @depth, @soak) == old (@clock, @age, @depth, @soak)
+
   chill = (@balance() - @temperature()) / heat.cold_margin
   waterline = @waterline()
   wet = @sugar.wet_sites(waterline)
@@ -112,6 +164,7 @@ fn Batch.crystallize(edit self) {
   }
 
   buds = buds_of(@crystals, @habits, wet, chill, tick_seconds, edit @rng)
+  prove every bud in buds { bud.crystal < (old @sugar).seeded }
   @sugar.grow(buds, waterline)
   @crystals = crystals_in(@sugar.grains)
 }
@@ -124,6 +177,10 @@ fn buds_of(
   seconds: F64,
   edit rng: Rng,
 ) -> List<Bud> {
+  claim every bud in result {
+    any crystal in crystals { bud.crystal == crystal.id }
+  }
+
   var buds = List<Bud>()
   for crystal in crystals {
     buds.append(growing.buds_for(crystal, habits[crystal.id], wet, chill, seconds, edit rng))
@@ -133,11 +190,19 @@ fn buds_of(
 }
 
 fn Batch.melt(edit self) -> List<Crystal> {
+  claim is_melting((old @sugar).grains, @sugar.grains, waterline_at(@depth), result)
+  claim every piece in result { has_come_loose(piece, (old @sugar).grains, @sugar.grains) }
+  claim @sugar.fallen == (old @sugar).fallen + result.sum(piece => piece.size())
+  claim is_worst_drop(@worst_drop, old @worst_drop, result)
+  claim (@clock, @age, @depth, @soak) == old (@clock, @age, @depth, @soak)
+
   warmth = (@temperature() - @balance()) / 25.0
   (waterline, rounding) = (@waterline(), @rng.float())
   is_hot_through = @soak == soak_limit
   var sites = List<Site>()
   for crystal in @crystals {
+    invariant every site in sites { row_of(site) >= waterline }
+
     sites.append(
       melting.rim_to_melt(crystal, @habits[crystal.id], waterline, warmth, tick_seconds, rounding)
     )

@@ -26,6 +26,8 @@ pub fn buds_for(
   seconds: F64,
   edit rng: Rng,
 ) -> List<Bud> {
+  claim every bud in result { bud.crystal == crystal.id }
+
   if not is_beside_string(habit.seed) and crystal.size() >= frost_size { return [] }
 
   limit = outermost_layer(crystal.size())

@@ -22,6 +22,8 @@ pub fn rim_to_melt(
   seconds: F64,
   rounding: F64,
 ) -> List<Site> {
+  claim every site in result { row_of(site) >= waterline }
+
   var dipped = crystal.sites.filter(site => row_of(site) >= waterline)
   loss = grains_lost_a_second(crystal.size()) * warmth.sqrt() * seconds
   dipped.sort_by(site => -habit.layer_of(site))
@@ -31,6 +33,8 @@ pub fn rim_to_melt(
 
 // A string that's hot through melts the grains that cling to it.
 pub fn roots_to_melt(crystal: Crystal, waterline: Int, seconds: F64, edit rng: Rng) -> List<Site> {
+  claim every site in result { row_of(site) >= waterline }
+
   var roots = List<Site>()
   for site in crystal.sites {
     is_root = row_of(site) >= waterline and is_beside_string(site)

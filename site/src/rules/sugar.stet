@@ -66,6 +66,13 @@ pub spec fn is_on_exposed_face(grains: Grains, waterline: Int, bud: Bud) -> Bool
     and any beside: Site { touches(bud.site, beside) and grains[beside] == bud.crystal }
 }
 
+// Whether the site lies against the string or any crystal, and the syrup can get to it.
+pub spec fn can_seed(grains: Grains, waterline: Int, site: Site) -> Bool {
+  is_wet(grains, waterline, site) and any beside: Site {
+    touches(site, beside) and (is_string(beside) or grains[beside] is not none)
+  }
+}
+
 pub fn Sugar.new() -> Sugar {
   claim result.dissolved == total_grains and result.seeded == 0
 
@@ -83,11 +90,7 @@ pub fn Sugar.wet_sites(self, waterline: Int) -> List<Bool> {
 
 // Starts a crystal with one grain, on an exposed face of the string or of another crystal.
 pub fn Sugar.seed(edit self, site: Site, waterline: Int) -> Bool {
-  spec has_footing = any beside: Site {
-    touches(site, beside) and (is_string(beside) or (old @grains)[beside] is not none)
-  }
-
-  claim result == (old @dissolved > 0 and is_wet(old @grains, waterline, site) and has_footing)
+  claim result == (old @dissolved > 0 and can_seed(old @grains, waterline, site))
   claim if not result { identical(self, old self) }
   claim if result {
     @grains == (old @grains).with_item_at(site, some(old @seeded))
@@ -95,12 +98,18 @@ pub fn Sugar.seed(edit self, site: Site, waterline: Int) -> Bool {
 
   claim if result { @seeded == old @seeded + 1 and @fallen == old @fallen }
 
+  // A seed never lets the syrup in anywhere new.
+  claim every other: Site {
+    if is_wet(@grains, waterline, other) { is_wet(old @grains, waterline, other) }
+  }
+
   if @dissolved == 0 or not @wet_sites(waterline)[site] { return false }
   footing = neighbors(site).first_where(beside => is_string(beside) or @grains[beside] is not none)
     else return false
   attach(edit @grains, Bud { site, crystal: @seeded }, footing)
   @dissolved -= 1
   @seeded += 1
+  proof maze.walks_survive(gaps(@grains, waterline), gaps(old @grains, waterline))
   true
 }
 
@@ -110,6 +119,7 @@ pub fn Sugar.grow(edit self, buds: [Bud], waterline: Int) {
   claim every site: Site {
     @grains[site] == (old @grains)[site]
       or (@grains[site] is some(crystal)
+        and buds.has(Bud { site, crystal })
         and is_on_exposed_face(old @grains, waterline, Bud { site, crystal }))
   }
 
@@ -158,6 +168,13 @@ pub fn Sugar.melt(edit self, sites: [Site]) -> Grains {
   claim every site: Site {
     every beside: Site {
       if touches(site, beside) and is_string(beside) { result[site] is none }
+    }
+  }
+
+  // Nothing that fell was touching what stays.
+  claim every site: Site {
+    every beside: Site {
+      if touches(site, beside) and result[site] is not none { @grains[beside] is none }
     }
   }
 
