@@ -36,6 +36,12 @@ pub fn Progress.record(edit self, order: Order, stars: Stars) {
 
 // The first order that's still open, or free play once they're all filled.
 pub fn Progress.next_job(self) -> Job {
+  claim match result {
+    :order(next) => @stars_of(next) == 0
+      and every order: Order { Int(order) >= Int(next) or @stars_of(order) > 0 }
+    :free(_) => every order: Order { @stars_of(order) > 0 }
+  }
+
   if Order.all.first_where(order => @stars_of(order) == 0) is some(order) {
     :order(order)
   } else {

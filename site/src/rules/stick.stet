@@ -1,6 +1,6 @@
 // A finished stick of candy, as it's kept on the shelf.
 import json { Json }
-import ./batch { Batch }
+import ./batch { Batch, ticks_a_second }
 import ./gem { Gem }
 import ./order { Flavor, Order, Stars }
 import ./texture { texture_of }
@@ -24,6 +24,18 @@ pub fn Stick.of(batch: Batch, order: Order?, flavor: Flavor, made_at: Moment) ->
   claim if result.order is some(filled) {
     order == filled and filled.is_filled_by(texture_of(batch.crystals))
   }
+
+  // An order that's been filled is never refused, and gets the stars that this string earned.
+  claim if order is some(wanted) {
+    result.stars == wanted.stars_for(texture_of(batch.crystals), batch.seconds(), batch.worst_drop)
+  }
+
+  claim result.seconds == batch.age / ticks_a_second and result.worst_drop == batch.worst_drop
+  claim result.flavor == flavor and result.made_at == made_at
+
+  // The shelf shows all the sugar that was on the string, crystal by crystal.
+  claim result.gems.map(gem => gem.size) == batch.crystals.map(crystal => crystal.size())
+  claim result.gems.sum(gem => gem.size) == batch.sugar.on_string()
 
   (seconds, worst_drop) = (batch.seconds(), batch.worst_drop)
   stars = order?.stars_for(texture_of(batch.crystals), seconds, worst_drop) else 0
