@@ -103,6 +103,10 @@ dialog::backdrop { background: #0a0510c0 }
   .kitchen { padding-block: 2rem 1.2rem }
   .side { gap: 0.5rem }
   .masthead h1 { font-size: 1.6rem }
+}
+
+/* In a narrower window, a title on one line would push the toggles out of their column. */
+@media (max-height: 46rem) and (min-width: 60rem) {
   .masthead small { display: inline }
 }
 
@@ -130,4 +134,26 @@ dialog::backdrop { background: #0a0510c0 }
   .controls { grid-row: 3; gap: 0.35rem; padding: 0.5rem 0.6rem }
   .dip { height: 3.1rem }
   .toasts { --toasts-inset: 0 0 auto auto }
+}
+
+/* On a phone on its side, or in any short window, everything stands beside the pot and is smaller. */
+@media (max-height: 36rem) and (min-width: 34rem) and (orientation: landscape) {
+  .kitchen {
+    grid-template: auto minmax(0, 1fr) auto auto / minmax(0, 19rem) minmax(44dvh, 1fr) minmax(0, 19rem);
+    gap: 0.3rem;
+    height: 100dvh;
+    min-height: 19rem;
+    padding: 4.5dvh 0.5rem 0.4rem;
+  }
+
+  .side { display: contents }
+  .side > :last-child { margin-top: 0 }
+  .room, .stage { grid-area: auto; left: 0; width: 100% }
+  .masthead { grid-area: 1 / 3; align-items: center; position: relative }
+  .masthead h1 { font-size: 1.15rem }
+  .masthead small { display: block; font-size: 0.75rem }
+  .toggles { margin: 0 }
+  .controls { grid-area: 3 / 3 / -1; grid-template-columns: minmax(0, 1fr); position: relative; gap: 0.2rem; padding: 0.35rem 0.5rem 0.45rem; border-radius: 14px }
+  .dip { height: 2.75rem; font-size: 1.05rem }
+  .toasts { --toasts-inset: auto auto 0 0 }
 }

@@ -1,19 +1,100 @@
-import test_tabs { css, wait }
-import ./helpers { dip, dip_for, ledger, open_kitchen }
+import test_tabs { BoundingBox, BrowserTab, css, wait }
+import ./helpers { dip, dip_for, grow_first_taste, ledger, open_kitchen, stage }
 
 with test_tabs
 
 test "the order and the button are both in view, on a phone, a tablet and a small laptop" {
-  (width, height) = each((360, 720), (820, 1100), (900, 700), (1366, 640))
+  set_time_limit(2m)
+  (width, height) = each((360, 720), (820, 1100), (844, 700), (900, 700), (1024, 577), (1366, 640))
   tab = open_kitchen()
   tab.resize(width, height)
   tab.click("Orders")
   tab.click(css("dialog button", showing: "Chandelier"))
   expect not tab.overflows_horizontally(css("html"))
     and not tab.overflows_horizontally(css(".ticket"))
+  expect is_inside(tab.bounding_box("Sound"), tab.bounding_box(css(".masthead")))
   for target in [dip, css(".ticket h2"), "Start over"] {
     box = tab.bounding_box(target)
     expect box.y >= 0.0 and box.y + box.height <= F64(height)
+  }
+}
+
+fn is_inside(inner: BoundingBox, outer: BoundingBox) -> Bool {
+  outer.x - 0.5 <= inner.x
+    and inner.x + inner.width <= outer.x + outer.width + 0.5
+    and outer.y - 0.5 <= inner.y
+    and inner.y + inner.height <= outer.y + outer.height + 0.5
+}
+
+// Expects each of these to be wholly in the window, and not to be cut off by the part that it's in.
+fn expect_in_view(tab: BrowserTab, window: BoundingBox, part: Str, selectors: [Str]) {
+  frame = tab.bounding_box(css(part))
+  for selector in selectors {
+    boxes = tab.bounding_boxes(css("{part} {selector}"))
+    expect not boxes.is_empty()
+    for box in boxes {
+      expect box.height > 0.0 and is_inside(box, frame) and is_inside(box, window)
+    }
+  }
+}
+
+fn resize(tab: BrowserTab, width: Int, height: Int) -> BoundingBox {
+  tab.resize(width, height)
+  wait(0.4s)
+  BoundingBox { x: 0.0, y: 0.0, width: F64(width), height: F64(height) }
+}
+
+// The shorter ones are what's left under a browser's own bars.
+const sideways_phones = [
+  (844, 390), (844, 340), (932, 430), (740, 360), (667, 375), (667, 331), (568, 320),
+]
+
+test "on a phone on its side, or in a short window, the whole game is in view without scrolling" {
+  set_time_limit(2m)
+  tab = open_kitchen()
+  dip_for(tab, 1s)
+  tab.click("Shelve it unfinished")
+  tab.press("escape")
+  tab.click("Orders")
+  tab.click(css("dialog button", showing: "Chandelier"))  // It has the most wishes.
+  for (width, height) in sideways_phones[..] + [(1024, 481), (1024, 576), (1366, 640)] {
+    window = resize(tab, width, height)
+    expect_in_view(tab, window, ".masthead", ["h1", "button"])
+    expect_in_view(tab, window, ".ticket", ["h2", ".wishes li", ".bonuses li", "button"])
+    expect_in_view(tab, window, ".shelf", ["h2", ".jar"])
+    expect_in_view(tab, window, ".controls", [".zone", "meter", ".forecast", ".advice", ".dip"])
+    expect_in_view(tab, window, ".ledger", ["dd"])
+
+    // No part covers another, or the string and the pot, which is 0.38 of the scene's height
+    // across.
+    pot = BoundingBox {
+      ..window,
+      x: window.width / 2.0 - 0.19 * window.height,
+      width: 0.38 * window.height,
+    }
+
+    parts = [pot] + tab.bounding_boxes(css(".masthead, .ticket, .ledger, .shelf, .controls"))
+    for i, part in parts { expect not parts[..i].any(other => other.overlaps(part)) }
+    expect is_inside(tab.bounding_box(stage), window)
+  }
+}
+
+test "on a phone on its side, a stick can be served and put away without scrolling" {
+  set_time_limit(2m)
+  tab = open_kitchen()
+  _ = resize(tab, 844, 390)
+  grow_first_taste(tab)
+  wait(9s)  // A slow order has a second button, to try again.
+  for (width, height) in sideways_phones {
+    window = resize(tab, width, height)
+    expect is_inside(tab.bounding_box("Serve it"), window)
+  }
+
+  tab.click("Serve it")
+  for (width, height) in sideways_phones {
+    expect_in_view(tab, resize(tab, width, height), "dialog", [
+      "canvas", "h2", ".stars", "dd", "button",
+    ])
   }
 }
 

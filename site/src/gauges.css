@@ -36,3 +36,17 @@
   .forecast { height: 3.8rem }
   .ledger { grid-area: 4 / 1 / auto / -1; margin-bottom: 0.8rem }
 }
+
+@media (max-height: 36rem) and (min-width: 34rem) and (orientation: landscape) {
+  .zone { font-size: 1rem }
+  .soak { gap: 0.3rem; font-size: 0.72rem; line-height: 1; white-space: normal; text-align: end }
+  .soak meter { flex: none; width: 2.8rem }
+  .forecast { height: 15dvh }
+  .advice { padding: 0; font-size: min(0.8rem, 1.9vw) }
+  .ledger { grid-area: 4 / 1; position: relative; margin: 0; padding: 0.3rem 0.6rem; border-radius: 14px; line-height: 1.2 }
+  .ledger h2 { margin-bottom: 0.2rem; font-size: 0.72rem }
+  .shares { height: 0.35rem }
+  .ledger dl { margin-top: 0.2rem }
+  .ledger dd { font-size: 0.9rem }
+  .ledger dt { font-size: 0.68rem; white-space: nowrap }
+}

@@ -52,3 +52,17 @@ li:nth-child(3n) .jar::after { top: 18%; left: 50%; animation-delay: 2s }
 @media (max-width: 52rem) {
   .shelf { grid-area: 5 / 1 / auto / -1 }
 }
+
+@media (max-height: 36rem) and (min-width: 34rem) and (orientation: landscape) {
+  .shelf { grid-area: 2 / 3 }
+  h2 { margin: 0; font-size: 0.95rem }
+}
+
+@media (max-height: 30rem) and (min-width: 34rem) and (orientation: landscape) {
+  .shelf { --row: 4.7rem }
+  ul { grid-template-columns: repeat(auto-fill, 2.6rem) }
+  li { padding-top: 0.2rem }
+  p { top: 2.2rem; font-size: 0.8rem }
+  .jar { width: 2.25rem; height: 3.6rem; border-top-width: 0.25rem; font-size: 0.55rem }
+  .jar canvas { width: 2.25rem; height: 3.35rem }
+}

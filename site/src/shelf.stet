@@ -18,10 +18,11 @@ pub view Shelf() {
   </section>
 }
 
-// A jar is painted once, and its style sheet adds the twinkle.
+// A jar is only painted when its size changes, and its style sheet adds the twinkle.
 fn paint(canvas: HTMLCanvasElement, stick: Stick) {
   pen = canvas.get_context("2d") else return
-  portrait.draw_portrait(pen, stick.gems, stick.flavor.hue, 0.0)
+  (gems, hue) = (stick.gems, stick.flavor.hue)
+  ResizeObserver(_ => portrait.draw_portrait(pen, gems, hue, 0.0)).observe(canvas)
 }
 
 view Jar(stick: Stick, on.open) {

@@ -27,3 +27,13 @@ footer { display: flex; flex-wrap: wrap; gap: 0.5rem }
   canvas { height: 42dvh }
   .details { padding-top: 0 }
 }
+
+@media (max-height: 30rem) and (min-width: 34rem) and (orientation: landscape) {
+  .showcase { grid-template-columns: 2fr 3fr; max-height: 96dvh; padding: 0 1rem 0 0 }
+  canvas { height: 80dvh; align-self: center }
+  .details { gap: 0.35rem; padding: 0.6rem 0 }
+  .details :global(.stars), h2 { font-size: 1.4rem }
+  blockquote { font-size: 0.95rem }
+  ul { font-size: 0.8rem; line-height: 1.2 }
+  dl { padding: 0.2rem 0; line-height: 1.25 }
+}

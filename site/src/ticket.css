@@ -67,3 +67,26 @@ footer .primary { border-color: #12733f; background: #12733f; color: #fff; font-
 @media (max-width: 36rem) and (max-height: 48rem) {
   canvas { display: none }
 }
+
+/* On a phone on its side, what doesn't fit is the small print, so that goes below the buttons. */
+@media (max-height: 36rem) and (min-width: 34rem) and (orientation: landscape) {
+  .ticket { grid-area: 1 / 1 / 4; align-self: start; position: relative; gap: 0.3rem; max-height: 100%; padding: 0.4rem 0.6rem 0.9rem; overflow-y: auto; font-size: 0.85rem; scrollbar-width: thin }
+  header { display: flex }
+  h2 { margin: 0; font-size: 1.2rem }
+  canvas { display: block; width: 3.6rem; height: 5.6rem }
+  .wishes li { padding: 0.1rem 0; line-height: 1.15 }
+  .wishes small { display: inline }
+  .wishes b { font-size: 0.95rem }
+  .bonuses { font-size: 0.72rem }
+  .tip { order: 1; font-size: 0.78rem }
+  .sizes { order: 2; font-size: 0.7rem }
+  footer { flex-wrap: nowrap }
+  footer > * { flex: none }
+  footer > :first-child { flex: 1; min-width: 0; padding-inline: 0; font-size: 0.85rem; line-height: 1; white-space: normal }
+  footer .wide-only { display: none }
+}
+
+@media (max-height: 30rem) and (min-width: 34rem) and (orientation: landscape) {
+  blockquote { display: none }
+  canvas { width: 1.9rem; height: 2.6rem }
+}
