@@ -19,15 +19,22 @@ pub live is_filled = @job.as_order()?.is_filled_by(@texture) else false
 // The crystals that a string comes with don't count until it has been dipped.
 pub live has_candy = @batch.age > 0 and @texture.grains > 0
 
+// The picture has all the sugar that the ledger says is at the bottom.
+tested claim @motion.heap.grains() == @batch.sugar.fallen
+
 fn fresh_batch(clock: Int) -> Batch { Batch(Random.below(1_000_000), clock: clock) }
 
 // Hangs a new string over a full pot.
-pub fn start(job: Job) { hang(job, fresh_batch(@batch.clock)) }
+pub fn start(job: Job) {
+  fresh = fresh_batch(@batch.clock)
+  hang(job, fresh, Motion(fresh))
+}
 
-pub fn hang(job: Job, batch: Batch) {
+// The motion comes too, since only that knows the shapes of the pieces at the bottom.
+pub fn hang(job: Job, batch: Batch, motion: Motion) {
   @job = job
   @batch = batch
-  @motion = Motion(batch)
+  @motion = motion
 }
 
 // The string stays down until the last finger or key lets go.

@@ -34,11 +34,12 @@ pub fn shelve() {
 pub action take_on(job: Job) {
   overlap if running
 
-  (old_job, old_batch, had_candy) = (kitchen.job, kitchen.batch, kitchen.has_candy)
+  (old_job, old_batch, old_motion) = (kitchen.job, kitchen.batch, kitchen.motion)
+  had_candy = kitchen.has_candy
   kitchen.start(job)
   close()
   if had_candy and await toasts.show_with_button("The old string was rinsed off.", "Undo") {
-    kitchen.hang(old_job, old_batch)
+    kitchen.hang(old_job, old_batch, old_motion)
   }
 }
 

@@ -104,3 +104,20 @@ test "pieces that are dropped are drawn at the bottom of the pot" {
   wait(3s)
   expect ledger(tab)[2] > 100 and candy_at_bottom(tab) >= 5
 }
+
+test "undoing a fresh start brings back the pieces at the bottom too" {
+  set_time_limit(2m)
+  tab = open_kitchen()
+  dip_for(tab, 6.5s)
+  wait(6.5s)
+  dip_for(tab, 9s)
+  wait(3.5s)
+  dip_for(tab, 1s)
+  tab.click("Start over")
+  wait(0.4s)
+  expect ledger(tab)[2] == 0 and candy_at_bottom(tab) == 0
+  tab.click("Undo")
+  wait(0.4s)
+  expect ledger(tab)[2] > 100
+  expect candy_at_bottom(tab) >= 5
+}
