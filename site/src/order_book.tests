@@ -82,3 +82,59 @@ test "progress that can't be read starts the book again" {
   (stars, expected) = each((3, "Hoarfrost"), (99, "First Taste"))
   expect job(open_with_progress("\{\"best\":[[\"first_taste\",{stars}]]}")) == expected
 }
+
+table asked_for(order: Order) -> Str {
+  :first_taste => "Grains 1,000 or more; 0:25"
+  :hoarfrost   => "Tiny crystals 90 or more, Large crystals none; 0:30"
+  :pebbles     => "Grains 700 or more, Tiny crystals 3 or fewer; 0:35"
+  :boulders    => "Large crystals 5 or more, Tiny crystals 3 or fewer; 0:55"
+  :teardrop    => "Grains 1,200 or more, In the lower half 80% or more; 0:55"
+  :sugared     => "Large crystals 5 or more, Tiny crystals 80 or more; 1:05"
+  :solitaire   => "Biggest crystal 500 or more, Tiny crystals 3 or fewer; 1:20"
+  :chandelier  => "Grains 3,000 or more, Large crystals 6 or more, Tiny crystals 2 or fewer; 1:45"
+}
+
+test "every ticket tells the player the limits that it's judged by" {
+  set_time_limit(2m)
+  tab = open_kitchen()
+  for order in Order.all {
+    choose(tab, order.title)
+    wishes = tab.texts(css(".wishes span:not(.mark)")).join(", ")
+    time = tab.texts(css(".bonuses li"))[0].replace("★ Time 0:00 of ", "")
+    expect "{wishes}; {time}" == asked_for(order)
+  }
+}
+
+test "filling an order again keeps the better of its two ratings" {
+  set_time_limit(2m)
+  (before, after) = each((3, "3 stars"), (1, "2 stars"))
+  tab = open_with_progress("\{\"best\":[[\"first_taste\",{before}]]}")
+  choose(tab, "First Taste")
+  grow_first_taste(tab)
+  wait(9s)
+  tab.click("Serve it")
+  expect tab.name_of(css("dialog .stars")) == "2 stars"
+  tab.reload()
+  tab.click("Orders")
+  expect tab.name_of(css("dialog li:first-child .stars")) == after
+}
+
+test "the stove and the order's time both wait while the order book is open" {
+  set_time_limit(2m)
+  tab = open_kitchen()
+  dip_for(tab, 2.5s)
+  tab.click("Orders")
+  before = tab.texts(css(".zone, .bonuses li, .ledger dd"))
+  wait(3s)
+  expect tab.texts(css(".zone, .bonuses li, .ledger dd")) == before
+}
+
+test "a new string gets a fresh pot, but the stove goes on where it was" {
+  set_time_limit(2m)
+  tab = open_kitchen()
+  dip_for(tab, 4s)
+  expect ledger(tab)[1] > 150 and tab.texts(css(".zone")) == ["36 °C, cold"]
+  tab.click("Start over")
+  expect ledger(tab)[1] < 150 and ledger(tab)[2] == 0
+  expect tab.texts(css(".zone")) == ["36 °C, cold"] and tab.is_visible("★ Time 0:00 of 0:25")
+}

@@ -99,3 +99,25 @@ test "a Space that's still held when a stick is shown doesn't dismiss it" {
   tab.press("space")
   expect not tab.is_visible("Back to the stove")
 }
+
+test "Space still dips once the button that had the focus has gone" {
+  set_time_limit(2m)
+  tab = open_kitchen()
+  shelve_unfinished(tab)
+  tab.click(css(".jar"))
+  tab.click("Eat it")
+  if each(true, false) { tab.click("Undo") }
+  dip_for(tab, 1s)
+  expect is_dipped(tab)
+}
+
+test "a stick that can't be saved stays on the shelf, and the player is told" {
+  set_time_limit(2m)
+  tab = open_kitchen()
+  tab.set_storage_full(true)
+  expect tab.count(role(:alert)) == 0
+  shelve_unfinished(tab)
+  wait(1s)
+  expect shelved(tab) == 1
+  expect tab.has_text(role(:alert), "couldn't be saved")
+}
