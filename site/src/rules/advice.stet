@@ -15,3 +15,20 @@ table advice_in(zone: Zone, is_dipped: Bool) -> Str {
   :warm | false => "Wait, or dip briefly to melt tiny ones."
   :warm | true  => "Melting, the tiniest first."
 }
+
+test "the advice follows the syrup, and whether the string is in it" {
+  is_held_down = each(false, true)
+  var batch = Batch(1), heard = List<Text>()
+  for _ in 0..20 { _ = batch.tick(is_held_down) }  // The stove starts at the end of a warm spell.
+  for _ in 0..200 {
+    _ = batch.tick(is_held_down)
+    if not heard.has(advice_on(batch)) { heard.push(advice_on(batch)) }
+  }
+
+  expect heard.join(" ")
+    == if is_held_down {
+      "Growing, layer by layer. Growing fast, but frost is crowding in. Melting, the tiniest first. Lift! A hot string drops its crystals."
+    } else {
+      "Dip now to grow crystals. A dip now grows fast, and adds frost. Wait, or dip briefly to melt tiny ones."
+    }
+}

@@ -3,7 +3,7 @@ import random { Rng }
 import ./changes { has_come_loose, is_growth, is_melting }
 import ./crystal { Crystal, crystals_in, is_census }
 import ./gem { Gem }
-import ./grid { Site, row_of, rows, site_at, string_left }
+import ./grid { Site, row_of, rows, site_at, site_count, string_left }
 import ./growing
 import ./habit { Habit }
 import ./heat { Zone }
@@ -71,8 +71,14 @@ pub fn Batch.balance(self) -> F64 { heat.balance_for(@sugar.dissolved) }
 pub fn Batch.zone(self) -> Zone { heat.zone_of(@temperature(), @balance()) }
 
 pub fn Batch.waterline(self) -> Int { waterline_at(@depth) }
-pub fn Batch.is_dipped(self) -> Bool { @waterline() < rows }
 pub fn Batch.soak_share(self) -> F64 { F64(@soak) / F64(soak_limit) }
+
+pub fn Batch.is_dipped(self) -> Bool {
+  // It's dipped as soon as the lowest row, where a grain could hang, is under the surface.
+  claim result == (row_of(site_count - 1) >= waterline_at(@depth))
+
+  @waterline() < rows
+}
 
 // Whether it's time to lift. This leaves a moment to react before the string is hot through.
 pub fn Batch.is_slipping(self) -> Bool {

@@ -35,6 +35,17 @@ test "nothing happens to a string in the air" {
   expect batch.sugar.grains == grains and batch.crystals.size == 7 and batch.age == 0
 }
 
+test "each string is different, and starts with seven tiny crystals" (seed: u16) {
+  batch = Batch(seed)
+  expect count_sized(batch, 1, 19) == 7 and batch.crystals.size == 7
+  expect batch.sugar.grains != Batch(Int(seed) + 1).sugar.grains
+}
+
+test "syrup that has given up its sugar has to be cooler to give more" {
+  (fresh, thinned) = (Batch(1), crowded_batch(1))
+  expect 65.5 < fresh.balance() < 66.0 and thinned.balance() < fresh.balance() - 2.0
+}
+
 test "cool syrup only adds to the string, and warm syrup only takes from it" {
   var batch = Batch(2), gained = 0, lost = 0
   for _ in 0..240 {
@@ -138,6 +149,17 @@ test "a string is hot through after 2.4 seconds, and takes half as long to cool 
   }
 
   expect ticks_in_air == 24
+}
+
+test "big crystals keep their roots until the string is hot through, and then soon lose them" {
+  var batch = crowded_batch(each(1..4))
+  roots = batch.crystals
+    .filter(crystal => crystal.size() > 100)
+    .map(crystal => batch.habits[crystal.id].seed)
+  while batch.soak < 47 { hold(edit batch, 1) }
+  expect roots.size > 2 and roots.all(site => batch.sugar.grains[site] is not none)
+  hold(edit batch, 30)
+  expect roots.all(site => batch.sugar.grains[site] is none)
 }
 
 test "lifting for a moment doesn't make a hot string safe to dip again" {

@@ -30,7 +30,11 @@ pub fn is_edge(site: Site) -> Bool {
   column_of(site) == 0 or column_of(site) == columns - 1 or row_of(site) == rows - 1
 }
 
-pub fn is_beside_string(site: Site) -> Bool { neighbors(site).any(is_string) }
+pub fn is_beside_string(site: Site) -> Bool {
+  claim result == any other: Site { touches(site, other) and is_string(other) }
+
+  neighbors(site).any(is_string)
+}
 
 // Two sites touch if they share a face. Sharing a corner isn't enough.
 pub spec fn touches(a: Site, b: Site) -> Bool {
@@ -54,3 +58,14 @@ pub fn neighbors(site: Site) -> [Site; 4] {
 
 expect neighbors(site_at(5, 1)) == [68, 70, 5, 133]
 expect neighbors(site_at(63, 0)) == [62, 63, 63, 127]
+
+// The claims about sugar rest on these two, so they're checked against sites worked out by hand.
+test "the string is down the middle, and the syrup is beyond every edge but the top" {
+  on_string = [(31, 0), (32, 0), (31, 81), (32, 81)]
+  on_edge = [(0, 0), (0, 50), (63, 50), (31, 99)]
+  neither = [(30, 0), (33, 81), (31, 82), (1, 50), (62, 50), (31, 98)]
+  for (column, row) in on_string[..] + on_edge + neither {
+    expect is_string(site_at(column, row)) == on_string.has((column, row))
+    expect is_edge(site_at(column, row)) == on_edge.has((column, row))
+  }
+}

@@ -43,6 +43,12 @@ test "nothing grows in a pocket that the syrup can't get into" {
   expect sugar.on_string() == 4
 }
 
+test "nothing grows in a cup whose rim is above the surface" {
+  var sugar = built([(1, 12), (2, 12), (2, 11), (2, 10)])
+  expect not sugar.seed(out(1, 11), 10)
+  expect sugar.seed(out(1, 11), 9)
+}
+
 // An arch that stands on the string at rows 10 and 12.
 const arch = [(1, 10), (2, 10), (2, 11), (2, 12), (1, 12)]
 
