@@ -55,6 +55,24 @@ test "a string that's thrown away by mistake can be had back" {
   expect ledger(tab) == grown and job(tab) == "First Taste"
 }
 
+test "an Undo that's pressed once the new string has candy can be undone in turn" {
+  set_time_limit(2m)
+  tab = open_kitchen()
+  dip_for(tab, 0.6s)
+  wait(0.6s)
+  first = ledger(tab)
+  choose(tab, "Boulders")
+  dip_for(tab, 4s)
+  wait(1s)
+  second = ledger(tab)
+  tab.click("Undo")
+  expect ledger(tab) == first and job(tab) == "First Taste" and second[1] > 500
+  expect tab.is_visible("Undo")
+  wait(1s)
+  tab.click("Undo")
+  expect ledger(tab) == second and job(tab) == "Boulders"
+}
+
 test "free play shelves a stick in the chosen flavor" {
   tab = open_kitchen()
   choose(tab, "Lime")
