@@ -121,3 +121,52 @@ test "a stick that can't be saved stays on the shelf, and the player is told" {
   expect shelved(tab) == 1
   expect tab.has_text(role(:alert), "couldn't be saved")
 }
+
+type Move = dip | start_over | change_order | shelve | undo_oldest | undo_newest
+
+// Eight moves take less time than an Undo stays up.
+type Moves = List<Move> where it.size <= 8
+
+fn undo(tab: BrowserTab, is_newest: Bool) {
+  if tab.count("Undo") == 0 { return }
+  tab.press("F8")
+  if not is_newest {
+    for _ in 1..tab.count("Undo") {
+      tab.press("shift+tab")
+      tab.press("shift+tab")
+    }
+  }
+
+  tab.press("enter")
+}
+
+test "every string that's been dipped is on the stove, on the shelf or behind an Undo" (
+  moves: Moves,
+) {
+  set_time_limit(5m)
+  tab = open_kitchen()
+  var strings = 0
+  for move in [Move.dip, :start_over, :dip][..] + moves {
+    is_bare = tab.is_disabled("Shelve it unfinished")
+    match move {
+      :dip => {
+        dip_for(tab, 0.4s)
+        if is_bare { strings += 1 }
+      }
+      :start_over => tab.click(role(:button, "Start over"))
+      :change_order => {
+        tab.click("Orders")
+        tab.click(css("dialog button", showing: "Boulders"))
+      }
+      :shelve => if not is_bare {
+        tab.click("Shelve it unfinished")
+        tab.press("escape")
+      }
+      :undo_oldest => undo(tab, false)
+      :undo_newest => undo(tab, true)
+    }
+
+    on_stove = if tab.is_disabled("Shelve it unfinished") { 0 } else { 1 }
+    expect on_stove + shelved(tab) + tab.count("Undo") == strings
+  }
+}
