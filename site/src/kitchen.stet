@@ -24,17 +24,22 @@ tested claim @motion.heap.grains() == @batch.sugar.fallen
 
 fn fresh_batch(clock: Int) -> Batch { Batch(Random.below(1_000_000), clock: clock) }
 
-// Hangs a new string over a full pot.
-pub fn start(job: Job) {
+// All that's on the stove. Only the motion knows the shapes of the pieces at the bottom.
+pub type Work { job: Job, batch: Batch, motion: Motion }
+
+// Hangs a new string over a full pot, as `hang` does.
+pub fn start(job: Job) -> Work? {
   fresh = fresh_batch(@batch.clock)
-  hang(job, fresh, Motion(fresh))
+  hang(Work { job, batch: fresh, motion: Motion(fresh) })
 }
 
-// The motion comes too, since only that knows the shapes of the pieces at the bottom.
-pub fn hang(job: Job, batch: Batch, motion: Motion) {
-  @job = job
-  @batch = batch
-  @motion = motion
+// Returns what this takes off the stove, if that had any candy, so that it needn't be lost.
+pub fn hang(work: Work) -> Work? {
+  taken_off = if @has_candy { Work { job: @job, batch: @batch, motion: @motion } } else { none }
+  @job = work.job
+  @batch = work.batch
+  @motion = work.motion
+  taken_off
 }
 
 // The string stays down until the last finger or key lets go.

@@ -26,20 +26,20 @@ pub fn shelve() {
   stick = Stick.of(kitchen.batch, kitchen.job.as_order(), kitchen.job.flavor(), Clock.now())
   saved.add_stick(stick)
   sound.fanfare(stick.stars)
-  kitchen.start(if stick.order is none { kitchen.job } else { saved.progress.next_job() })
+  _ = kitchen.start(if stick.order is none { kitchen.job } else { saved.progress.next_job() })
   open(:served(stick))
 }
 
-// Starts on a new string. Any candy on the old one can be had back for a few seconds.
+// Starts on a new string. Any candy on the old one can be had back for a few seconds, and so can
+// any that's taken off to make room for it again.
 pub action take_on(job: Job) {
   overlap if running
 
-  (old_job, old_batch, old_motion) = (kitchen.job, kitchen.batch, kitchen.motion)
-  had_candy = kitchen.has_candy
-  kitchen.start(job)
+  var rinsed = kitchen.start(job)
   close()
-  if had_candy and await toasts.show_with_button("The old string was rinsed off.", "Undo") {
-    kitchen.hang(old_job, old_batch, old_motion)
+  while rinsed is some(work) {
+    if not await toasts.show_with_button("The old string was rinsed off.", "Undo") { return }
+    rinsed = kitchen.hang(work)
   }
 }
 

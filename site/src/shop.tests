@@ -1,3 +1,4 @@
+import random
 import test_tabs { BrowserTab, css, role, wait }
 import ./helpers { dip_for, grow_first_taste, is_dipped, ledger, open_kitchen, shelved }
 
@@ -124,31 +125,19 @@ test "a stick that can't be saved stays on the shelf, and the player is told" {
 
 type Move = dip | start_over | change_order | shelve | undo_oldest | undo_newest
 
-// Eight moves take less time than an Undo stays up.
-type Moves = List<Move> where it.size <= 8
-
-fn undo(tab: BrowserTab, is_newest: Bool) {
-  if tab.count("Undo") == 0 { return }
-  tab.press("F8")
-  if not is_newest {
-    for _ in 1..tab.count("Undo") {
-      tab.press("shift+tab")
-      tab.press("shift+tab")
-    }
-  }
-
-  tab.press("enter")
+fn undo(tab: BrowserTab, toast: Str) {
+  if tab.count("Undo") > 0 { tab.press_in(css("{toast} button", text: "Undo"), "enter") }
 }
 
-test "every string that's been dipped is on the stove, on the shelf or behind an Undo" (
-  moves: Moves,
-) {
+test "every string that's been dipped is on the stove, on the shelf or behind an Undo" {
   set_time_limit(5m)
   tab = open_kitchen()
-  var strings = 0
-  for move in [Move.dip, :start_over, :dip][..] + moves {
+  var rng = random.new(each(1..5)), strings = 0
+
+  // Even if they were all dips, these would take less time than an Undo stays up.
+  for _ in 0..24 {
     is_bare = tab.is_disabled("Shelve it unfinished")
-    match move {
+    match if rng.chance(0.3) { Move.dip } else { Move.all[rng.below(Move.all.size)] } {
       :dip => {
         dip_for(tab, 0.4s)
         if is_bare { strings += 1 }
@@ -162,8 +151,8 @@ test "every string that's been dipped is on the stove, on the shelf or behind an
         tab.click("Shelve it unfinished")
         tab.press("escape")
       }
-      :undo_oldest => undo(tab, false)
-      :undo_newest => undo(tab, true)
+      :undo_oldest => undo(tab, ".toast:last-child")
+      :undo_newest => undo(tab, ".toast:first-child")
     }
 
     on_stove = if tab.is_disabled("Shelve it unfinished") { 0 } else { 1 }
