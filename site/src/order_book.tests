@@ -156,3 +156,13 @@ test "a new string gets a fresh pot, but the stove goes on where it was" {
   expect ledger(tab)[1] < 150 and ledger(tab)[2] == 0
   expect tab.texts(css(".zone")) == ["36 °C, cold"] and tab.is_visible("★ Time 0:00 of 0:25")
 }
+
+test "a Space that's still held when the order book is opened doesn't close it" {
+  tab = open_kitchen()
+  tab.key_down("space")
+  wait(1s)
+  tab.click("Orders")
+  tab.key_repeat("space")
+  tab.key_up("space")
+  expect tab.count(role(:dialog)) == 1
+}
