@@ -1,6 +1,6 @@
 import random
 import test_tabs { BrowserTab, css, role, wait }
-import ./helpers { dip_for, grow_first_taste, is_dipped, ledger, open_kitchen, shelved }
+import ./helpers { dip, dip_for, grow_first_taste, is_dipped, ledger, open_kitchen, shelved }
 
 with test_tabs
 
@@ -99,6 +99,22 @@ test "a Space that's still held when a stick is shown doesn't dismiss it" {
   expect tab.is_visible("Back to the stove")
   tab.press("space")
   expect not tab.is_visible("Back to the stove")
+}
+
+test "a key that was dipping when any dialog opened presses nothing in it until it's pressed again" {
+  set_time_limit(2m)
+  (key, opener) = (each("space", "enter"), each(0..3))
+  tab = open_kitchen()
+  shelve_unfinished(tab)
+  tab.focus(dip)
+  tab.key_down(key)
+  wait(0.6s)
+  tab.click([css(".jar"), "Shelve it unfinished", "Orders"][opener])
+  for _ in 0..2 { tab.key_repeat(key) }
+  tab.key_up(key)
+  expect tab.count(role(:dialog)) == 1
+  tab.press(key)
+  expect tab.count(role(:dialog)) == 0
 }
 
 test "Space still dips once the button that had the focus has gone" {
