@@ -1,7 +1,7 @@
 // Every order, with the most stars that it has earned, and the flavors for free play.
 import icons { Icon }
-import widgets/dialog
 import ./kitchen
+import ./modal { Modal }
 import ./rules/order { Flavor, Order }
 import ./saved
 import ./shop
@@ -9,7 +9,7 @@ import ./stars { StarRow }
 import ./words
 
 pub view OrderBook() {
-  <dialog.Dialog class="book" aria-label="Order book" on.close={shop.close()}>
+  <Modal class="book" aria-label="Order book">
     <header>
       <h2>
         "Order book " <small>"{saved.progress.total_stars()} of {3 * Order.all.size} stars"</small>
@@ -29,7 +29,7 @@ pub view OrderBook() {
         </button>
       }
     </div>
-  </dialog.Dialog>
+  </Modal>
 }
 
 view OrderButton(order: Order) {

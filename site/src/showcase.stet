@@ -1,16 +1,15 @@
 // One stick, held up to the light.
 import browser
-import widgets/dialog
+import ./modal { Modal }
 import ./picture/portrait
 import ./rules/stick { Stick }
 import ./rules/texture { tiny_below }
-import ./shop
 import ./stars { StarRow }
 import ./words
 
 // The children are its buttons.
 pub view Showcase(stick: Stick, children: view()) {
-  <dialog.Dialog class="showcase" aria-label={stick.title()} on.close={shop.close()}>
+  <Modal class="showcase" aria-label={stick.title()}>
     <canvas
       role="img"
       aria-label="The candy"
@@ -25,12 +24,9 @@ pub view Showcase(stick: Stick, children: view()) {
         <div><dt>"Biggest"</dt><dd>{stick.biggest().with_commas()}</dd></div>
         <div><dt>"Time"</dt><dd>{words.minutes_and_seconds(stick.seconds)}</dd></div>
       </dl>
-      // The key that was dipping the string may still be down, and mustn't press a button.
-      <footer on.keydown={if event.repeat and event.key != "Tab" { event.prevent_default() }}>
-        children()
-      </footer>
+      <footer>children()</footer>
     </div>
-  </dialog.Dialog>
+  </Modal>
 }
 
 view Verdict(stick: Stick) {

@@ -1,0 +1,14 @@
+// The frame that each of the shop's dialogs is drawn in.
+import widgets/dialog
+import ./shop
+
+// The key that was dipping the string may still be down, and mustn't press a button.
+fn ignore_held_key(event: KeyEvent) {
+  if event.repeat and event.key is " " | "Enter" { event.prevent_default() }
+}
+
+pub view Modal(children: view(), ...dialog) {
+  <dialog.Dialog ... on.close={shop.close()} on.keydown={ignore_held_key(event)}>
+    children()
+  </dialog.Dialog>
+}
