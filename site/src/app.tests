@@ -5,7 +5,8 @@ with test_tabs
 
 test "the order and the button are both in view, on a phone, a tablet and a small laptop" {
   set_time_limit(2m)
-  (width, height) = each((360, 720), (820, 1100), (844, 700), (900, 700), (1024, 577), (1366, 640))
+  (width, height) =
+    each((375, 553), (360, 720), (820, 1100), (844, 700), (900, 700), (1024, 577), (1366, 640))
   tab = open_kitchen()
   tab.resize(width, height)
   tab.click("Orders")
