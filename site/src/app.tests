@@ -80,6 +80,20 @@ test "on a phone on its side, or in a short window, the whole game is in view wi
   }
 }
 
+// These lie on both sides of each size at which the style sheets change the layout.
+test "in any window from 320 by 540, all that's needed to fill an order is in view" {
+  set_time_limit(3m)
+  width = each(320, 390, 545, 577, 832, 833, 960)
+  tab = open_kitchen()
+  tab.click("Orders")
+  tab.click(css("dialog button", showing: "Chandelier"))
+  for height in [540, 576, 577, 640, 704, 705, 736, 737, 768, 769, 900] {
+    window = resize(tab, width, height)
+    expect_in_view(tab, window, ".ticket", ["h2", ".wishes li", ".bonuses li", "button"])
+    expect_in_view(tab, window, ".controls", [".zone", "meter", ".forecast", ".advice", ".dip"])
+  }
+}
+
 test "on a phone on its side, a stick can be served and put away without scrolling" {
   set_time_limit(2m)
   tab = open_kitchen()
