@@ -114,7 +114,8 @@ dialog::backdrop { background: #0a0510c0 }
 @media (max-width: 52rem) {
   .kitchen {
     --ticket: max(9.6rem, 36vw);
-    grid-template: auto clamp(27rem, 100svh - 16rem, 135vw) auto auto auto / var(--ticket) minmax(0, 1fr);
+    --around-pot: 16rem;
+    grid-template: auto clamp(9rem, 100svh - var(--around-pot), 135vw) auto auto auto / var(--ticket) minmax(0, 1fr);
     gap: 0.35rem;
     height: auto;
     padding: 0 0.5rem 1.5rem;
@@ -136,8 +137,15 @@ dialog::backdrop { background: #0a0510c0 }
   .toasts { --toasts-inset: 0 0 auto auto }
 }
 
+/* The pot gets whatever height the title and the controls leave, so on a short phone they give some up. */
+@media (max-width: 52rem) and (max-height: 44rem) {
+  .kitchen { --around-pot: 14rem }
+  .controls { gap: 0.2rem; padding-block: 0.35rem }
+  .dip { height: 2.75rem }
+}
+
 /* On a phone on its side, or in any short window, everything stands beside the pot and is smaller. */
-@media (max-height: 36rem) and (min-width: 34rem) and (orientation: landscape) {
+@media (max-height: 36rem) and (min-width: 34rem) and (min-aspect-ratio: 4/3) {
   .kitchen {
     grid-template: auto minmax(0, 1fr) auto auto / minmax(0, 19rem) minmax(44dvh, 1fr) minmax(0, 19rem);
     gap: 0.3rem;

@@ -83,7 +83,7 @@ test "on a phone on its side, or in a short window, the whole game is in view wi
 // These lie on both sides of each size at which the style sheets change the layout.
 test "in any window from 320 by 540, all that's needed to fill an order is in view" {
   set_time_limit(3m)
-  width = each(320, 390, 545, 577, 832, 833, 960)
+  width = each(320, 390, 545, 577, 720, 832, 833, 960)
   tab = open_kitchen()
   tab.click("Orders")
   tab.click(css("dialog button", showing: "Chandelier"))

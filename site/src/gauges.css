@@ -34,10 +34,15 @@
 
 @media (max-width: 52rem) {
   .forecast { height: 3.8rem }
+  .advice { font-size: min(0.92rem, 4.2vw) }
   .ledger { grid-area: 4 / 1 / auto / -1; margin-bottom: 0.8rem }
 }
 
-@media (max-height: 36rem) and (min-width: 34rem) and (orientation: landscape) {
+@media (max-width: 52rem) and (max-height: 44rem) {
+  .forecast { height: 3.2rem }
+}
+
+@media (max-height: 36rem) and (min-width: 34rem) and (min-aspect-ratio: 4/3) {
   .zone { font-size: 1rem }
   .soak { gap: 0.3rem; font-size: 0.72rem; line-height: 1; white-space: normal; text-align: end }
   .soak meter { flex: none; width: 2.8rem }

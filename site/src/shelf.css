@@ -53,12 +53,12 @@ li:nth-child(3n) .jar::after { top: 18%; left: 50%; animation-delay: 2s }
   .shelf { grid-area: 5 / 1 / auto / -1 }
 }
 
-@media (max-height: 36rem) and (min-width: 34rem) and (orientation: landscape) {
+@media (max-height: 36rem) and (min-width: 34rem) and (min-aspect-ratio: 4/3) {
   .shelf { grid-area: 2 / 3 }
   h2 { margin: 0; font-size: 0.95rem }
 }
 
-@media (max-height: 30rem) and (min-width: 34rem) and (orientation: landscape) {
+@media (max-height: 30rem) and (min-width: 34rem) and (min-aspect-ratio: 4/3) {
   .shelf { --row: 4.7rem }
   ul { grid-template-columns: repeat(auto-fill, 2.6rem) }
   li { padding-top: 0.2rem }

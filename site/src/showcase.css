@@ -28,7 +28,7 @@ footer { display: flex; flex-wrap: wrap; gap: 0.5rem }
   .details { padding-top: 0 }
 }
 
-@media (max-height: 30rem) and (min-width: 34rem) and (orientation: landscape) {
+@media (max-height: 30rem) and (min-width: 34rem) and (min-aspect-ratio: 4/3) {
   .showcase { grid-template-columns: 2fr 3fr; max-height: 96dvh; padding: 0 1rem 0 0 }
   canvas { height: 80dvh; align-self: center }
   .details { gap: 0.35rem; padding: 0.6rem 0 }

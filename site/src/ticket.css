@@ -45,13 +45,15 @@ footer .primary { border-color: #12733f; background: #12733f; color: #fff; font-
   .wishes li { padding: 0.15rem 0 }
 }
 
+/* On a phone, what doesn't fit is the small print, so that goes below the buttons. */
 @media (max-width: 52rem) {
   .ticket { grid-area: 2 / 1; align-self: start; position: relative; gap: 0.4rem; max-height: 100%; padding: 0.6rem 0.55rem 1rem; overflow-y: auto; font-size: 0.85rem }
   h2 { font-size: 1.2rem }
   .wishes li { gap: 0.25rem; padding: 0.2rem 0; line-height: 1.15 }
   .wishes small { display: block; font-size: 0.72rem; white-space: nowrap }
   .wishes b { font-size: 0.95rem }
-  .tip { font-size: 0.8rem }
+  .tip { order: 1; font-size: 0.8rem }
+  .sizes { order: 2 }
   .tip :global(svg) { display: none }
   footer > * { flex: 1 }
   footer > :first-child { flex-basis: 100%; padding-inline: 0; font-size: 0.85rem }
@@ -68,8 +70,16 @@ footer .primary { border-color: #12733f; background: #12733f; color: #fff; font-
   canvas { display: none }
 }
 
-/* On a phone on its side, what doesn't fit is the small print, so that goes below the buttons. */
-@media (max-height: 36rem) and (min-width: 34rem) and (orientation: landscape) {
+@media (max-width: 52rem) and (max-height: 44rem) {
+  .ticket { gap: 0.25rem; padding-top: 0.4rem }
+  h2 { margin: 0 }
+  blockquote { display: none }
+  canvas { width: 2.4rem; height: 3.4rem }
+  .wishes li { padding: 0.1rem 0 }
+}
+
+/* The same goes for a phone on its side. */
+@media (max-height: 36rem) and (min-width: 34rem) and (min-aspect-ratio: 4/3) {
   .ticket { grid-area: 1 / 1 / 4; align-self: start; position: relative; gap: 0.3rem; max-height: 100%; padding: 0.4rem 0.6rem 0.9rem; overflow-y: auto; font-size: 0.85rem; scrollbar-width: thin }
   header { display: flex }
   h2 { margin: 0; font-size: 1.2rem }
@@ -86,7 +96,7 @@ footer .primary { border-color: #12733f; background: #12733f; color: #fff; font-
   footer .wide-only { display: none }
 }
 
-@media (max-height: 30rem) and (min-width: 34rem) and (orientation: landscape) {
+@media (max-height: 30rem) and (min-width: 34rem) and (min-aspect-ratio: 4/3) {
   blockquote { display: none }
   canvas { width: 1.9rem; height: 2.6rem }
 }
