@@ -49,6 +49,16 @@ test "the string stays down until the last finger or key lets go" {
   expect not is_dipped(tab)
 }
 
+test "a finger that slides on the picture keeps the string down, on a phone on its side" {
+  tab = open_kitchen()
+  tab.resize(844, 390)
+  tab.finger_down(stage, 422.0, 200.0)
+  wait(1s)
+  tab.finger_move(stage, 422.0, 225.0)
+  wait(1s)
+  expect is_dipped(tab)
+}
+
 test "leaving the tab lifts the string" {
   tab = open_kitchen()
   tab.key_down("space")
