@@ -59,6 +59,26 @@ test "a finger that slides on the picture keeps the string down, on a phone on i
   expect is_dipped(tab)
 }
 
+test "in every layout, a sliding finger keeps the string down unless it scrolls the page" {
+  set_time_limit(2m)
+  (width, height) = each((390, 700), (667, 331), (1024, 576), (1180, 820))
+  tab = open_kitchen()
+  tab.resize(width, height)
+  for (target, x, y) in [(dip, 60.0, 20.0), (stage, 0.55 * F64(width), 200.0)] {
+    for (right, down) in [(40.0, 0.0), (0.0, -40.0)] {
+      top = tab.bounding_box(dip).y
+      tab.finger_down(target, x, y)
+      wait(0.6s)
+      tab.finger_move(target, x + right, y + down)
+      wait(0.8s)
+      has_scrolled = tab.bounding_box(dip).y < top - 10.0
+      expect is_dipped(tab) != has_scrolled
+      expect has_scrolled == (width == 390 and target == stage and down < 0.0)
+      tab.finger_up()
+    }
+  }
+}
+
 test "leaving the tab lifts the string" {
   tab = open_kitchen()
   tab.key_down("space")
