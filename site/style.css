@@ -50,7 +50,7 @@ h2 { font-family: var(--font-heading) }
   width: 100%;
   height: 100%;
   cursor: pointer;
-  touch-action: pan-y;
+  touch-action: none;
   -webkit-tap-highlight-color: transparent;
 }
 
@@ -132,6 +132,9 @@ dialog::backdrop { background: #0a0510c0 }
   /* The canvases run off the right edge, which puts the pot in the middle of the room that's left. */
   .room, .stage { grid-area: 2 / 1 / 3 / -1; left: -0.5rem; width: calc(100vw + var(--ticket)) }
 
+  /* The picture is most of the screen, so a finger on it has to be able to scroll to the shelf. */
+  .stage { touch-action: pan-y }
+
   .controls { grid-row: 3; gap: 0.35rem; padding: 0.5rem 0.6rem }
   .dip { height: 3.1rem }
   .toasts { --toasts-inset: 0 0 auto auto }
@@ -156,7 +159,7 @@ dialog::backdrop { background: #0a0510c0 }
 
   .side { display: contents }
   .side > :last-child { margin-top: 0 }
-  .room, .stage { grid-area: auto; left: 0; width: 100% }
+  .room, .stage { grid-area: auto; left: 0; width: 100%; touch-action: none }
   .masthead { grid-area: 1 / 3; align-items: center; position: relative }
   .masthead h1 { font-size: 1.15rem }
   .masthead small { display: block; font-size: 0.75rem }
