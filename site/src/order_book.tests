@@ -36,6 +36,20 @@ test "serving moves on to the next order, and its stars outlast the stick and a 
   expect tab.count(role(:img, "0 stars")) == 7
 }
 
+test "stars whose save was lost come back from their stick" {
+  set_time_limit(2m)
+  tab = open_kitchen()
+  grow_first_taste(tab)
+  tab.click("Serve it")
+  wait(1s)
+  tab.store(:local, "progress", none, is_heard: false)  // A browser that's killed does this.
+  tab.reload()
+  wait(1s)
+  expect tab.name_of(css(".jar .stars")) == "3 stars"
+  tab.click("Orders")
+  expect tab.texts(css("dialog h2")) == ["Order book 3 of 24 stars"]
+}
+
 test "any order can be chosen, and its ticket says what it needs" {
   tab = open_kitchen()
   choose(tab, "Chandelier")
