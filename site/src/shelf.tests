@@ -1,5 +1,6 @@
 import test_tabs { BrowserTab, css, role, wait }
 import ./helpers { open_kitchen }
+import ./rules/order { Order }
 
 with test_tabs
 
@@ -11,9 +12,10 @@ fn gem_json(size: Int) -> Text {
 }
 
 // Saves a stick as an earlier visit would have.
-fn store_stick(tab: BrowserTab, order: Str, day: Int, sizes: [Int]) {
-  text = `{"order":"ORDER","flavor":"cherry","stars":2,"seconds":47,"worst_drop":20,"gems":[GEMS],"made_at":"2027-01-DAYT12:00:00Z"}`
+fn store_stick(tab: BrowserTab, order: Str, day: Int, sizes: [Int], stars: Int = 2) {
+  text = `{"order":"ORDER","flavor":"cherry","stars":STARS,"seconds":47,"worst_drop":20,"gems":[GEMS],"made_at":"2027-01-DAYT12:00:00Z"}`
     .replace("ORDER", order)
+    .replace("STARS", "{stars}")
     .replace("GEMS", sizes.map(gem_json).join(","))
     .replace("DAY", day.zero_pad(2))
   tab.store_file("sticks/{order}", text.bytes)
@@ -45,4 +47,29 @@ test "a damaged stick is left off the shelf, and the others are still there" {
   tab.reload()
   wait(0.5s)
   expect tab.texts(css(".shelf h2")) == ["Your shelf 1 stick"]
+}
+
+// The two rounds have every pair of a saved rating and a stick's, where 0 is for no stick.
+test "each order has the best stars of the saved book and the shelf, and keeps them without it" {
+  set_time_limit(2m)
+  (round, is_readable) = (each(0, 1), each(true, false))
+  tab = open_kitchen()
+  var entries = List<Text>(), expected = List<Text>()
+  for i, order in Order.all {
+    (in_book, on_stick) = (2 * round + i / 4, i % 4)
+    entries.push("[\"{order.name}\",{in_book}]")
+    if on_stick > 0 { store_stick(tab, order.name, 1 + i, [50], stars: on_stick) }
+    expected.push(max(if is_readable { in_book } else { 0 }, on_stick).with_noun("star", "stars"))
+  }
+
+  book = if is_readable { "\{\"best\":[{entries.join(",")}]}" } else { "\{" }
+  tab.store(:local, "progress", book, is_heard: false)
+  for _ in 0..2 {
+    tab.reload()
+    wait(0.5s)
+    tab.click("Orders")
+    shown = List.filled_by(8, i => tab.name_of(css("dialog li:nth-child({i + 1}) .stars")))
+    expect shown == expected
+    for order in Order.all { tab.store_file("sticks/{order.name}", none) }
+  }
 }
