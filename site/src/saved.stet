@@ -22,7 +22,21 @@ pub live sticks =
 // Stars are kept apart from their stick, so that eating it doesn't lose them.
 pub fn add_stick(stick: Stick) {
   @saved_sticks.set(page.uuid(), stick)
+  record_stars(stick)
+}
+
+fn record_stars(stick: Stick) {
   if stick.order is some(order) { @saved_progress.change(it => it.record(order, stick.stars)) }
+}
+
+// A stick outlasts a crash, or storage that's full for a while, and the save of its stars may not.
+live unrecorded = @saved_sticks.all.values()
+  .filter(stick => stick.order is some(order) and @progress.stars_of(order) < stick.stars)
+
+task recover_stars {
+  run while not @unrecorded.is_empty()
+
+  for stick in copy @unrecorded { record_stars(stick) }
 }
 
 pub fn remove_stick(key: Str) { @saved_sticks.remove(key) }
