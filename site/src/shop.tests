@@ -175,3 +175,24 @@ test "every string that's been dipped is on the stove, on the shelf or behind an
     expect on_stove + shelved(tab) + tab.count("Undo") == strings
   }
 }
+
+test "the browser asks before a reload takes the candy on the stove, and at no other time" {
+  set_time_limit(2m)
+  tab = open_kitchen()
+  tab.reload()
+  tab.set_frame_rate(5)
+  shelve_unfinished(tab)
+  wait(1s)
+  tab.reload()
+  expect tab.browser_messages().is_empty()
+
+  tab.set_frame_rate(5)
+  dip_for(tab, 2s)
+  if each(false, true) {
+    tab.click(role(:button, "Start over"))
+    tab.click("Undo")
+  }
+
+  tab.reload()
+  expect tab.browser_messages() == ["Leave site?"]
+}
