@@ -1,4 +1,5 @@
 // The batch that's on the stove, and the button that dips it.
+import router
 import ./picture/motion { Motion }
 import ./rules/batch { Batch, tick_seconds }
 import ./rules/progress { Job }
@@ -16,8 +17,15 @@ pub var motion = Motion(@batch)
 pub live texture = texture_of(@batch.crystals)
 pub live is_filled = @job.as_order()?.is_filled_by(@texture) else false
 
-// The crystals that a string comes with don't count until it has been dipped.
+// The crystals that a string comes with don't count until the first press.
 pub live has_candy = @batch.age > 0 and @texture.grains > 0
+
+// What's on the stove isn't saved.
+task ask_before_leaving {
+  run while @has_candy
+
+  await router.ask_before_leaving("Leave, and lose the candy on the string?")
+}
 
 // The picture has all the sugar that the ledger says is at the bottom.
 tested claim @motion.heap.grains() == @batch.sugar.fallen
