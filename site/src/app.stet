@@ -6,9 +6,12 @@ import ./order_book { OrderBook }
 import ./shelf { Shelf }
 import ./shop
 import ./showcase { Showcase }
+import ./speaker { BrowserSpeaker, Speaker }
 import ./stage { DipButton, Stage }
 import ./ticket { Ticket }
 import ./toggles { Toggles }
+
+with Speaker = BrowserSpeaker {}
 
 // Space dips wherever the focus is, so that it still works after a click on some other button.
 // Enter presses those.

@@ -1,33 +1,15 @@
 // The kitchen's sounds, which are all made from plain tones.
-import browser
 import ./saved
+import ./speaker { Speaker, Tone }
 
 // Any notes of a pentatonic scale sound well together. These are semitones above its first.
 const scale = [0, 2, 4, 7, 9, 12, 14, 16]
 
-var audio: AudioContext? = none
-
 // A browser allows sound only after a click or a key press, so those call this.
-pub fn wake() {
-  if @audio is none and window.supports("AudioContext") { @audio = AudioContext() }
-}
+pub fn wake() { Speaker.wake() }
 
-// Plays a tone that fades away, and meanwhile bends to this multiple of its pitch.
 fn play(pitch: F64, loudness: F64, seconds: F64, bend: F64 = 1.0, delay: F64 = 0.0) {
-  if not saved.settings.has_sound { return }
-  context = @audio else return
-  start = context.current_time + delay
-  tone = OscillatorNode(context, type: :sine)
-  tone.frequency.set_value_at_time(pitch, start)
-  tone.frequency.exponential_ramp_to_value_at_time(pitch * bend, start + seconds)
-  volume = GainNode(context, gain: 0.0)
-  volume.gain.set_value_at_time(0.0, start)
-  volume.gain.linear_ramp_to_value_at_time(loudness, start + 0.006)
-  volume.gain.exponential_ramp_to_value_at_time(0.0005, start + seconds)
-  tone.connect(volume)
-  volume.connect(context.destination)
-  tone.start(start)
-  tone.stop(start + seconds)
+  if saved.settings.has_sound { Speaker.play(Tone { pitch, loudness, seconds, bend, delay }) }
 }
 
 fn note(index: Int) -> F64 { 523.25 * F64(2.0).pow(F64(scale[index % scale.size]) / 12.0) }

@@ -1,0 +1,23 @@
+import test_tabs { wait }
+import ./helpers { dip_for, open_kitchen }
+
+// It wakes once it has refused this many times.
+shared type FakeSpeaker { refusals: Int = 0, asked: Int = 0 }
+
+FakeSpeaker is Speaker {
+  fn wake(edit self) { @asked += 1 }
+  fn is_awake(self) -> Bool { @asked > @refusals }
+  fn play(self, _tone: Tone) {}
+}
+
+test "a dip splashes and its seeds chime, unless the sound is off"
+    with test_tabs, Speaker = FakeSpeaker {} {
+  tab = open_kitchen()
+  dip_for(tab, 4s)
+  wait(1s)
+  heard = Speaker.play.calls.size
+  expect Speaker.play.calls[0].args.tone.pitch == 170.0 and heard > 10
+  tab.click("Sound")
+  dip_for(tab, 4s)
+  expect Speaker.play.calls.size == heard
+}
