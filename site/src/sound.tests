@@ -1,5 +1,5 @@
 import test_tabs { wait }
-import ./helpers { dip_for, open_kitchen }
+import ./helpers { dip, dip_for, open_kitchen }
 
 // It wakes once it has refused this many times.
 shared type FakeSpeaker { refusals: Int = 0, asked: Int = 0 }
@@ -20,4 +20,17 @@ test "a dip splashes and its seeds chime, unless the sound is off"
   tab.click("Sound")
   dip_for(tab, 4s)
   expect Speaker.play.calls.size == heard
+}
+
+// A browser refuses sound as the first finger comes down, and allows it once that has lifted.
+test "a first dip by finger stores up no sounds, and the sound is on once it lifts"
+    with test_tabs, Speaker = FakeSpeaker { refusals: 1 } {
+  tab = open_kitchen()
+  tab.finger_down(dip, 20.0, 20.0)
+  wait(4s)
+  expect Speaker.play.calls.is_empty()
+  tab.finger_up()
+  wait(1s)
+  tab.click("Shelve it unfinished")
+  expect Speaker.play.calls.size >= 3
 }
