@@ -6,12 +6,15 @@ import ./order_book { OrderBook }
 import ./shelf { Shelf }
 import ./shop
 import ./showcase { Showcase }
+import ./sound
 import ./speaker { BrowserSpeaker, Speaker }
 import ./stage { DipButton, Stage }
 import ./ticket { Ticket }
 import ./toggles { Toggles }
 
 with Speaker = BrowserSpeaker {}
+
+claim never uses Speaker.play except [sound.play]
 
 // Space dips wherever the focus is, so that it still works after a click on some other button.
 // Enter presses those.

@@ -8,7 +8,10 @@ const scale = [0, 2, 4, 7, 9, 12, 14, 16]
 // A browser allows sound only after a click or a key press, so those call this.
 pub fn wake() { Speaker.wake() }
 
-fn play(pitch: F64, loudness: F64, seconds: F64, bend: F64 = 1.0, delay: F64 = 0.0) {
+pub fn play(pitch: F64, loudness: F64, seconds: F64, bend: F64 = 1.0, delay: F64 = 0.0) {
+  // A sleeping speaker would keep its tones, and play them all at once when it woke.
+  claim before Speaker.play(_) { last Speaker.is_awake returned true }
+
   if saved.settings.has_sound { Speaker.play(Tone { pitch, loudness, seconds, bend, delay }) }
 }
 
