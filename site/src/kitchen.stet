@@ -59,7 +59,10 @@ pub fn hold(grip: Grip) {
   @grips.add(grip)
 }
 
-pub fn let_go(grip: Grip) { @grips.swap_remove(grip) }
+pub fn let_go(grip: Grip) {
+  if @grips.has(grip) { sound.wake() }
+  @grips.swap_remove(grip)
+}
 
 // A key or a button that's let go in another window is never reported.
 task let_go_on_leaving {

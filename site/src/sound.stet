@@ -5,14 +5,20 @@ import ./speaker { Speaker, Tone }
 // Any notes of a pentatonic scale sound well together. These are semitones above its first.
 const scale = [0, 2, 4, 7, 9, 12, 14, 16]
 
-// A browser allows sound only after a click or a key press, so those call this.
-pub fn wake() { Speaker.wake() }
+// A browser allows sound once a key or the mouse is pressed, or once a finger is lifted.
+pub action wake() {
+  restart if running
+
+  _ = await Speaker.wake()
+}
 
 pub fn play(pitch: F64, loudness: F64, seconds: F64, bend: F64 = 1.0, delay: F64 = 0.0) {
   // A sleeping speaker would keep its tones, and play them all at once when it woke.
   claim before Speaker.play(_) { last Speaker.is_awake returned true }
 
-  if saved.settings.has_sound { Speaker.play(Tone { pitch, loudness, seconds, bend, delay }) }
+  if saved.settings.has_sound and Speaker.is_awake() {
+    Speaker.play(Tone { pitch, loudness, seconds, bend, delay })
+  }
 }
 
 fn note(index: Int) -> F64 { 523.25 * F64(2.0).pow(F64(scale[index % scale.size]) / 12.0) }

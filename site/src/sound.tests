@@ -5,7 +5,11 @@ import ./helpers { dip, dip_for, open_kitchen }
 shared type FakeSpeaker { refusals: Int = 0, asked: Int = 0 }
 
 FakeSpeaker is Speaker {
-  fn wake(edit self) { @asked += 1 }
+  fn wake(edit self) -> Speaker.wake {
+    @asked += 1
+    if @is_awake() { :allowed } else { :refused }
+  }
+
   fn is_awake(self) -> Bool { @asked > @refusals }
   fn play(self, _tone: Tone) {}
 }

@@ -6,7 +6,7 @@ pub data Tone { pitch: F64, loudness: F64, seconds: F64, bend: F64, delay: F64 }
 
 pub port Speaker {
   // Asks the browser to allow sound.
-  wake()
+  wake() within forever -> allowed | refused
   is_awake() -> Bool
   play(tone: Tone)
 }
@@ -16,8 +16,11 @@ var audio: AudioContext? = none
 pub data BrowserSpeaker {}
 
 pub BrowserSpeaker is Speaker {
-  fn wake(self) {
+  fn wake(self) -> Speaker.wake {
     if speaker.audio is none and window.supports("AudioContext") { speaker.audio = AudioContext() }
+    context = speaker.audio else return :refused
+    await context.resume() catch _ { return :refused }
+    :allowed
   }
 
   fn is_awake(self) -> Bool { speaker.audio is some(context) and context.state == :running }
