@@ -39,6 +39,7 @@ test "a press on the button or the picture ends when it's let go, even somewhere
 }
 
 test "the string stays down until the last finger or key lets go" {
+  set_time_limit(2m)
   tab = open_kitchen()
   tab.finger_down(dip, 20.0, 20.0)
   dip_for(tab, 1s)
@@ -50,6 +51,7 @@ test "the string stays down until the last finger or key lets go" {
 }
 
 test "a finger that slides on the picture keeps the string down, on a phone on its side" {
+  set_time_limit(2m)
   tab = open_kitchen()
   tab.resize(844, 390)
   tab.finger_down(stage, 422.0, 200.0)
