@@ -32,7 +32,7 @@ pub view Thermometer() {
     on.mount={await animate(element)}
   ></canvas>
   <p class="advice" class.urgent={kitchen.batch.is_slipping()} role="status">
-    {advice.advice_on(kitchen.batch)}
+    {advice.advice_on(kitchen.batch, is_filled: kitchen.is_filled)}
   </p>
 }
 

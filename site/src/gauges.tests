@@ -1,5 +1,5 @@
 import test_tabs { BrowserTab, css, role, wait }
-import ./helpers { dip_for, ledger, open_kitchen }
+import ./helpers { dip_for, grow_first_taste, ledger, open_kitchen }
 
 with test_tabs
 
@@ -14,6 +14,16 @@ test "the reading and the advice follow the stove" {
   expect reading(tab) == ["36 °C, cold", "A dip now grows fast, and adds frost."]
   wait(6s)
   expect reading(tab) == ["93 °C, warm", "Wait, or dip briefly to melt tiny ones."]
+}
+
+test "the advice doesn't say to dip while the order is filled" {
+  set_time_limit(2m)
+  tab = open_kitchen()
+  grow_first_taste(tab)
+  wait(7.4s)
+  expect tab.has_text(css(".zone"), "cool") and reading(tab)[1] == "The order is filled. Serve it!"
+  tab.click("Start over")
+  expect reading(tab)[1] == "Dip now to grow crystals."
 }
 
 test "the ledger follows the sugar from the syrup to the string to the bottom, and always adds up" {

@@ -2,8 +2,10 @@
 import ./batch { Batch }
 import ./heat { Zone }
 
-pub fn advice_on(batch: Batch) -> Str {
+// `is_filled` is whether the string fills an order from the book.
+pub fn advice_on(batch: Batch, is_filled: Bool = false) -> Str {
   if batch.is_slipping() { return "Lift! A hot string drops its crystals." }
+  if is_filled and not batch.is_dipped() { return "The order is filled. Serve it!" }
   advice_in(batch.zone(), batch.is_dipped())
 }
 
@@ -31,4 +33,14 @@ test "the advice follows the syrup, and whether the string is in it" {
     } else {
       "Dip now to grow crystals. A dip now grows fast, and adds frost. Wait, or dip briefly to melt tiny ones."
     }
+}
+
+test "a filled order is to be served in any syrup, but a string that's still in is still warned" {
+  is_held_down = each(false, true)
+  var batch = Batch(1)
+  for _ in 0..240 {
+    _ = batch.tick(is_held_down)
+    expect advice_on(batch, is_filled: true)
+      == if batch.is_dipped() { advice_on(batch) } else { "The order is filled. Serve it!" }
+  }
 }
