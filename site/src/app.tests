@@ -80,6 +80,18 @@ test "on a phone on its side, or in a short window, the whole game is in view wi
   }
 }
 
+test "on a phone on its side, the ledger's labels stand apart, and inside it" {
+  set_time_limit(2m)
+  tab = open_kitchen()
+  for (width, height) in sideways_phones[..] + [(568, 426), (640, 360), (700, 320), (768, 576)] {
+    expect_in_view(tab, resize(tab, width, height), ".ledger", ["dt"])
+    labels = tab.bounding_boxes(css(".ledger dt"))
+    for i in 1..3 {
+      expect labels[i].x - (labels[i - 1].x + labels[i - 1].width) >= 12.0
+    }
+  }
+}
+
 // These lie on both sides of each size at which the style sheets change the layout.
 test "in any window from 320 by 540, all that's needed to fill an order is in view" {
   set_time_limit(3m)

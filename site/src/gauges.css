@@ -23,8 +23,8 @@
 .shares { display: flex; height: 0.55rem; overflow: hidden; border-radius: 1rem }
 .shares i { background: var(--share) }
 
-.ledger dl { display: grid; grid-template-columns: repeat(3, 1fr); gap: 0.3rem; margin: 0.5rem 0 0 }
-.ledger dl div { display: flex; flex-direction: column-reverse }
+.ledger dl { display: grid; grid-template-columns: repeat(3, 1fr); gap: 0.3rem; margin: 0.5rem 0 0; container-type: inline-size }
+.ledger dl div { display: flex; flex-direction: column-reverse; align-items: start }
 .ledger dd { margin: 0; font-size: 1.1rem; font-weight: 700; font-variant-numeric: tabular-nums; color: var(--share) }
 .ledger dt { font-size: 0.78rem; color: var(--faint) }
 
@@ -54,4 +54,7 @@
   .ledger dl { margin-top: 0.2rem }
   .ledger dd { font-size: 0.9rem }
   .ledger dt { font-size: 0.68rem; white-space: nowrap }
+
+  /* Where the whole labels would run together, each keeps just its last word. */
+  @container (max-width: 15rem) { .ledger dt span { display: none } }
 }

@@ -49,9 +49,15 @@ pub view Ledger() {
       <i class="at-bottom" style.flex-grow={@fallen}></i>
     </div>
     <dl>
-      <div class="in-syrup"><dt>"in the syrup"</dt><dd>{@dissolved.with_commas()}</dd></div>
-      <div class="on-string"><dt>"on the string"</dt><dd>{@on_string.with_commas()}</dd></div>
-      <div class="at-bottom"><dt>"at the bottom"</dt><dd>{@fallen.with_commas()}</dd></div>
+      <div class="in-syrup">
+        <dt><span>"in the "</span>"syrup"</dt><dd>{@dissolved.with_commas()}</dd>
+      </div>
+      <div class="on-string">
+        <dt><span>"on the "</span>"string"</dt><dd>{@on_string.with_commas()}</dd>
+      </div>
+      <div class="at-bottom">
+        <dt><span>"at the "</span>"bottom"</dt><dd>{@fallen.with_commas()}</dd>
+      </div>
     </dl>
   </section>
 }
