@@ -25,8 +25,9 @@ pub type Motion {
   growths: Map<CrystalId, Growth> = Map(),
 }
 
-pub fn Motion.new(batch: Batch) -> Motion {
-  var motion = Motion { seconds: F64(batch.clock) * tick_seconds }
+// The heap has whatever earlier strings left at the bottom of the batch's pot.
+pub fn Motion.new(batch: Batch, take heap: Heap = Heap()) -> Motion {
+  var motion = Motion { seconds: F64(batch.clock) * tick_seconds, heap }
   motion.follow(batch, [])
   motion
 }

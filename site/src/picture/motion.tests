@@ -17,6 +17,27 @@ test "the picture has the batch's crystals on the string, and its fallen sugar i
   expect most_fallen > 50
 }
 
+test "a new string over the same pot has the old heap, which melts as the bottom does" {
+  var batch = Batch(1)
+  var motion = Motion(batch)
+  for tick in 0..480 {
+    pieces = batch.tick(tick < 130 or tick > 260)
+    motion.follow(batch, pieces)
+  }
+
+  (heap, fallen) = (copy motion.heap, batch.sugar.fallen)
+
+  batch = batch.restrung(2)
+  motion = Motion(batch, heap: heap)
+  expect motion.heap == heap and heap.grains() == fallen > 50
+  for _ in 0..240 {
+    pieces = batch.tick(false)
+    motion.follow(batch, pieces)
+  }
+
+  expect motion.heap.grains() == batch.sugar.fallen < fallen
+}
+
 test "once the string is out, the picture settles on the true outlines" {
   var batch = Batch(1)
   var motion = Motion(batch)

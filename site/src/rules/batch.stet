@@ -45,11 +45,11 @@ pub type Batch {
   claim @habits.size == @sugar.seeded
 
 // A string starts with a few small crystals, as if it had been rolled in sugar.
-pub fn Batch.new(seed: Int, clock: Int = 0) -> Batch {
+pub fn Batch.new(seed: Int, clock: Int = 0, fallen: Int = 0) -> Batch {
   claim result.clock == clock and result.age == 0 and result.depth == 0 and result.soak == 0
-  claim result.sugar.fallen == 0 and result.worst_drop == 0
+  claim result.sugar.fallen == fallen and result.worst_drop == 0
 
-  var sugar = Sugar(), habits = List<Habit>(), rng = random.new(seed)
+  var sugar = Sugar(fallen: fallen), habits = List<Habit>(), rng = random.new(seed)
   for i in 0..7 {
     column = if i % 2 == 0 { string_left - 1 } else { string_left + 2 }
     site = site_at(column, 10 + 11 * i + rng.below(5))
@@ -63,6 +63,18 @@ pub fn Batch.new(seed: Int, clock: Int = 0) -> Batch {
 
   crystals = crystals_in(sugar.grains)
   Batch { sugar, crystals, clock, habits, rng }
+}
+
+// A new string over the same pot.
+pub fn Batch.restrung(self, seed: Int) -> Batch {
+  claim result.clock == @clock and result.age == 0 and result.soak == 0 and result.worst_drop == 0
+
+  // The bottom stays, and the syrup is topped up by just the grains that left on the old string.
+  // The new string's first crystals come out of that.
+  claim result.sugar.fallen == @sugar.fallen
+  claim result.sugar.dissolved + result.sugar.on_string() == @sugar.dissolved + @sugar.on_string()
+
+  Batch(seed, clock: @clock, fallen: @sugar.fallen)
 }
 
 pub fn Batch.seconds(self) -> Int { @age / ticks_a_second }

@@ -245,3 +245,17 @@ test "however the button is pressed, the crystals account for every grain" (
     expect batch.worst_drop == worst_drop
   }
 }
+
+test "a new string over the same pot leaves the bottom as it was, and has dropped nothing" {
+  var batch = crowded_batch(1)
+  hold(edit batch, 75)
+  next = batch.restrung(2)
+  expect batch.worst_drop > 40 and next.worst_drop == 0 and next.clock == batch.clock
+  expect next.sugar.fallen == batch.sugar.fallen > 100 and next.crystals.size == 7
+}
+
+test "a new string gets what the syrup has, even with nearly all of the sugar at the bottom" {
+  fallen = each(600, 5950, 5997, 6000)
+  sugar = Batch(1, fallen: fallen).restrung(2).sugar
+  expect sugar.fallen == fallen and sugar.dissolved + sugar.on_string() == 6000 - fallen
+}

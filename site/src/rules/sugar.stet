@@ -73,10 +73,17 @@ pub spec fn can_seed(grains: Grains, waterline: Int, site: Site) -> Bool {
   }
 }
 
-pub fn Sugar.new() -> Sugar {
-  claim result.dissolved == total_grains and result.seeded == 0
+// A bare string, over a pot that has this many grains at the bottom and the rest in its syrup.
+pub fn Sugar.new(fallen: Int = 0) -> Sugar {
+  require 0 <= fallen <= total_grains
+  claim result.dissolved == total_grains - fallen and result.fallen == fallen and result.seeded == 0
 
-  Sugar { grains: List.filled(site_count, none), dissolved: total_grains, fallen: 0, seeded: 0 }
+  Sugar {
+    grains: List.filled(site_count, none),
+    dissolved: total_grains - fallen,
+    fallen,
+    seeded: 0,
+  }
 }
 
 pub fn Sugar.on_string(self) -> Int { grain_count(@grains) }
