@@ -9,6 +9,7 @@ import ./showcase { Showcase }
 import ./sound
 import ./speaker { BrowserSpeaker, Speaker }
 import ./stage { DipButton, Stage }
+import ./stall { Stall }
 import ./ticket { Ticket }
 import ./toggles { Toggles }
 
@@ -37,7 +38,7 @@ view Page() {
         <h1><small>"Dipping for "</small>"Rock Candy"</h1>
         <Toggles/>
       </header>
-      <Ticket/>
+      if kitchen.day is some(day) { <Stall day={day}/> } else { <Ticket/> }
       <Ledger/>
     </div>
     <div class="side right">

@@ -38,3 +38,21 @@ pub fn grow_first_taste(tab: BrowserTab) {
 }
 
 pub fn shelved(tab: BrowserTab) -> Int { tab.count(css(".jar")) }
+
+pub fn choose(tab: BrowserTab, title: Str) {
+  tab.click("Orders")
+  tab.click(css("dialog button", showing: title))
+}
+
+pub fn go_to_market(tab: BrowserTab, day: Str) {
+  tab.click("Orders")
+  tab.type("Day number", day)
+  tab.click("Market day")
+}
+
+pub fn is_at_market(tab: BrowserTab) -> Bool { tab.count(css(".stall")) == 1 }
+
+// The day's clock, and then each customer's.
+pub fn clocks(tab: BrowserTab) -> List<Text> { tab.texts(css(".stall [role=timer]")) }
+
+pub fn customers(tab: BrowserTab) -> List<Text> { tab.texts(css(".customer h3")) }

@@ -1,8 +1,11 @@
-// The batch that's on the stove, and the button that dips it.
+// The batch that's on the stove, the button that dips it, and the market day if there is one.
 import router
 import ./picture/motion { Motion }
 import ./rules/batch { Batch, tick_seconds }
+import ./rules/customer { DayNumber, flavor_on }
+import ./rules/day { Day, StringId }
 import ./rules/progress { Job }
+import ./rules/stick { Stick }
 import ./rules/texture { texture_of, tiny_below }
 import ./saved
 import ./sound
@@ -13,6 +16,11 @@ pub type Grip = pointer(Int) | key(Text)
 pub var job = saved.progress.next_job()
 pub var batch = fresh_batch(0)
 pub var motion = Motion(@batch)
+var string: StringId = 0
+var newest_string: StringId = 0
+
+// During a day the job is free play in its flavor, which is all that's left of it afterward.
+pub var day: Day? = none
 
 pub live texture = texture_of(@batch.crystals)
 pub live is_filled = @job.as_order()?.is_filled_by(@texture) else false
@@ -20,11 +28,11 @@ pub live is_filled = @job.as_order()?.is_filled_by(@texture) else false
 // The crystals that a string comes with don't count until the first press.
 pub live has_candy = @batch.age > 0 and @texture.grains > 0
 
-// What's on the stove isn't saved.
+// What's on the stove isn't saved, and nor is the day.
 task ask_before_leaving {
-  run while @has_candy
+  run while @has_candy or (@day?.has_started else false)
 
-  await router.ask_before_leaving("Leave, and lose the candy on the string?")
+  await router.ask_before_leaving("Leave, and lose what's on the stove?")
 }
 
 // The picture has all the sugar that the ledger says is at the bottom.
@@ -33,18 +41,46 @@ tested claim @motion.heap.grains() == @batch.sugar.fallen
 fn fresh_batch(clock: Int) -> Batch { Batch(Random.below(1_000_000), clock: clock) }
 
 // All that's on the stove. Only the motion knows the shapes of the pieces at the bottom.
-pub type Work { job: Job, batch: Batch, motion: Motion }
+pub type Work { job: Job, string: StringId, batch: Batch, motion: Motion }
 
-// Hangs a new string over a full pot, as `hang` does.
+// Hangs a new string over a full pot, which ends any day. Returns what `swap` does.
 pub fn start(job: Job) -> Work? {
+  end_day()
   fresh = fresh_batch(@batch.clock)
-  hang(Work { job, batch: fresh, motion: Motion(fresh) })
+  hang_new(job, fresh, Motion(fresh))
+}
+
+pub fn start_day(number: DayNumber) -> Work? {
+  taken_off = start(:free(flavor_on(number)))
+  @day = Day(number, @string)
+  taken_off
+}
+
+// Puts back a string that was taken off. That ends any day that it wasn't hung in.
+pub fn hang(work: Work) -> Work? {
+  if @day is some(day) and not day.has_hung(work.string) { end_day() }
+  swap(work)
+}
+
+// The candy goes on the shelf, and so it mustn't stay on the stove too.
+fn end_day() {
+  if @day is none { return }
+  @day = none
+  if @has_candy { saved.add_stick(Stick.of(@batch, none, @job.flavor(), Clock.now())) }
+  fresh = fresh_batch(@batch.clock)
+  _ = hang_new(@job, fresh, Motion(fresh))
+}
+
+fn hang_new(job: Job, batch: Batch, motion: Motion) -> Work? {
+  @newest_string += 1
+  swap(Work { job, string: @newest_string, batch, motion })
 }
 
 // Returns what this takes off the stove, if that had any candy, so that it needn't be lost.
-pub fn hang(work: Work) -> Work? {
-  taken_off = if @has_candy { Work { job: @job, batch: @batch, motion: @motion } } else { none }
+fn swap(work: Work) -> Work? {
+  taken_off = if @has_candy { Work { job: @job, string: @string, batch: @batch, motion: @motion } } else { none }
   @job = work.job
+  @string = work.string
   @batch = work.batch
   @motion = work.motion
   taken_off
@@ -57,6 +93,9 @@ pub live is_held_down = not @grips.is_empty()
 pub fn hold(grip: Grip) {
   sound.wake()
   @grips.add(grip)
+
+  // This isn't left to the next tick, which a very short press doesn't last until.
+  if edit @day is some(day) { day.start_clocks() }
 }
 
 pub fn let_go(grip: Grip) {
@@ -111,6 +150,7 @@ fn tick() {
   (seeded, crystals) = (@batch.sugar.seeded, @batch.crystals.size)
   fallen = @batch.tick(@is_held_down)
   @motion.follow(@batch, fallen)
+  if edit @day is some(day) { day.tick() }
 
   if @batch.is_dipped() and not was_dipped { sound.splash() }
   if @batch.is_slipping() and not was_slipping { sound.warn() }

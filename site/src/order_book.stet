@@ -1,7 +1,8 @@
-// Every order, with the most stars that it has earned, and the flavors for free play.
+// The market, every order with the most stars that it has earned, and the flavors for free play.
 import icons { Icon }
 import ./kitchen
 import ./modal { Modal }
+import ./rules/customer { last_day, read_day_number }
 import ./rules/order { Flavor, Order }
 import ./saved
 import ./shop
@@ -18,6 +19,7 @@ pub view OrderBook() {
         <Icon name={icons.x}/>
       </button>
     </header>
+    <MarketOffer/>
     <ol>
       for order in Order.all { <li><OrderButton order={order}/></li> }
     </ol>
@@ -30,6 +32,34 @@ pub view OrderBook() {
       }
     </div>
   </Modal>
+}
+
+view MarketOffer() {
+  var typed = ""
+  var is_refused = false
+
+  fn submit() {
+    number = read_day_number(@typed)
+    @is_refused = number is none and not @typed.is_blank()
+    if not @is_refused { shop.go_to_market(number) }
+  }
+
+  <form class="market" on.submit={submit()}>
+    <p>"Sell all that you can in four minutes."</p>
+    <input
+      aria-label="Day number"
+      aria-invalid={@is_refused}
+      placeholder="Any day"
+      inputmode="numeric"
+      autocomplete="off"
+      value={edit @typed}
+      on.input={@is_refused = false}
+    />
+    <button class="primary"><Icon name={icons.store}/>"Market day"</button>
+    if @is_refused {
+      <p role="alert">"Type a whole number from 1 to {last_day}, or leave it blank for any day."</p>
+    }
+  </form>
 }
 
 view OrderButton(order: Order) {

@@ -1,14 +1,9 @@
 import test_tabs { BrowserTab, css, open_blank_tab, role, wait }
-import ./helpers { dip_for, grow_first_taste, ledger, open_kitchen, shelved }
+import ./helpers { choose, dip_for, grow_first_taste, ledger, open_kitchen, shelved }
 
 with test_tabs
 
 fn job(tab: BrowserTab) -> Text { tab.texts(css(".ticket h2"))[0] }
-
-fn choose(tab: BrowserTab, title: Str) {
-  tab.click("Orders")
-  tab.click(css("dialog button", showing: title))
-}
 
 fn open_with_progress(progress: Str) -> BrowserTab {
   tab = open_blank_tab()

@@ -1,6 +1,7 @@
 // What the player does between dips, and the dialog that's open for it.
 import widgets/toasts
-import ./kitchen
+import ./kitchen { Work }
+import ./rules/customer { DayNumber, last_day }
 import ./rules/progress { Job }
 import ./rules/stick { Stick }
 import ./saved
@@ -30,13 +31,23 @@ pub fn shelve() {
   open(:served(stick))
 }
 
-// Starts on a new string. Any candy on the old one can be had back for a few seconds, and so can
-// any that's taken off to make room for it again.
-pub action take_on(job: Job) {
+pub fn take_on(job: Job) {
+  offer_undo(kitchen.start(job))
+  close()
+}
+
+// A day that's given no number has one drawn.
+pub fn go_to_market(number: DayNumber?) {
+  offer_undo(kitchen.start_day(number else (1 + Random.below(last_day))))
+  close()
+}
+
+// Candy that's been taken off the stove can be had back for a few seconds, and so can any that's
+// taken off to make room for it again.
+action offer_undo(taken_off: Work?) {
   overlap if running
 
-  var rinsed = kitchen.start(job)
-  close()
+  var rinsed = taken_off
   while rinsed is some(work) {
     if not await toasts.show_with_button("The old string was rinsed off.", "Undo") { return }
     rinsed = kitchen.hang(work)

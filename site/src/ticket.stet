@@ -59,10 +59,14 @@ view Buttons() {
     >
       <Icon name={icons.rotate_ccw}/>
     </button>
-    <button aria-label="Orders" on.click={shop.open(:order_book)}>
-      <Icon name={icons.book_open}/><span class="wide-only">"Orders"</span>
-    </button>
+    <OrdersButton/>
   </footer>
+}
+
+pub view OrdersButton() {
+  <button aria-label="Orders" on.click={shop.open(:order_book)}>
+    <Icon name={icons.book_open}/><span class="wide-only">"Orders"</span>
+  </button>
 }
 
 view FreePlay(flavor: Flavor) {
@@ -81,7 +85,7 @@ view FreePlay(flavor: Flavor) {
   <Sizes/>
 }
 
-view Sizes() {
+pub view Sizes() {
   <p class="sizes">"Tiny is under {tiny_below} grains. Large is {large_from} or more."</p>
 }
 
@@ -94,9 +98,7 @@ view Request(order: Order) {
     </div>
     <canvas role="img" aria-label="A sample" on.mount={await grow_sample(element, order)}></canvas>
   </header>
-  <ul class="wishes">
-    for i, wish in wishes_of(order) key i { <WishRow wish={wish}/> }
-  </ul>
+  <Wishes wishes={wishes_of(order)}/>
   <Sizes/>
   <p class="tip"><Icon name={icons.lightbulb}/>{words.tip_for(order)}</p>
   <ul class="bonuses" aria-label="Extra stars">
@@ -104,6 +106,12 @@ view Request(order: Order) {
       "★ Time {words.minutes_and_seconds(kitchen.batch.seconds())} of {words.minutes_and_seconds(order.par)}"
     </li>
     <li class.lost={kitchen.batch.worst_drop >= tiny_below}>"★ Drop only tiny ones"</li>
+  </ul>
+}
+
+pub view Wishes(wishes: List<Wish>) {
+  <ul class="wishes">
+    for i, wish in wishes key i { <WishRow wish={wish}/> }
   </ul>
 }
 

@@ -1,4 +1,5 @@
 // What the page says about orders.
+import ./rules/batch { ticks_a_second }
 import ./rules/order { Measure, Order, Wish, amount_of }
 import ./rules/texture { Texture }
 
@@ -72,7 +73,11 @@ pub fn target_of(wish: Wish) -> Text {
 
 pub fn minutes_and_seconds(seconds: Int) -> Text { "{seconds / 60}:{(seconds % 60).zero_pad(2)}" }
 
+// This is rounded up, so that it only reads 0:00 once the time has gone.
+pub fn time_left(ticks: Int) -> Text { minutes_and_seconds(ticks.ceil_div(ticks_a_second)) }
+
 expect minutes_and_seconds(65) == "1:05"
+expect [0, 1, 20, 21].map(time_left) == ["0:00", "0:01", "0:01", "0:02"]
 expect target_of(:at_most(:large, 0)) == "none"
 expect target_of(:at_least(:percent_low, 80)) == "80% or more"
 expect progress_of(:at_least(:percent_low, 80), Texture { grains: 8, low_grains: 6 }) == "75%"
