@@ -38,7 +38,8 @@ task ask_before_leaving {
 // The picture has all the sugar that the ledger says is at the bottom.
 tested claim @motion.heap.grains() == @batch.sugar.fallen
 
-fn fresh_batch(clock: Int) -> Batch { Batch(Random.below(1_000_000), clock: clock) }
+fn draw_seed() -> Int { Random.below(1_000_000) }
+fn fresh_batch(clock: Int) -> Batch { Batch(draw_seed(), clock: clock) }
 
 // All that's on the stove. Only the motion knows the shapes of the pieces at the bottom.
 pub type Work { job: Job, string: StringId, batch: Batch, motion: Motion }
@@ -48,6 +49,13 @@ pub fn start(job: Job) -> Work? {
   end_day()
   fresh = fresh_batch(@batch.clock)
   hang_new(job, fresh, Motion(fresh))
+}
+
+// Hangs a new string for the same job. In a market day that's over the same pot.
+pub fn start_over() -> Work? {
+  if @day is none { return start(@job) }
+  next = @batch.restrung(draw_seed())
+  hang_new(@job, next, Motion(next, heap: @motion.heap))
 }
 
 pub fn start_day(number: DayNumber) -> Work? {
@@ -66,7 +74,10 @@ pub fn hang(work: Work) -> Work? {
 fn end_day() {
   if @day is none { return }
   @day = none
-  if @has_candy { saved.add_stick(Stick.of(@batch, none, @job.flavor(), Clock.now())) }
+  if @has_candy {
+    saved.add_stick(Stick.of(@batch, none, @job.flavor(), Clock.now()))
+  }
+
   fresh = fresh_batch(@batch.clock)
   _ = hang_new(@job, fresh, Motion(fresh))
 }
@@ -78,7 +89,12 @@ fn hang_new(job: Job, batch: Batch, motion: Motion) -> Work? {
 
 // Returns what this takes off the stove, if that had any candy, so that it needn't be lost.
 fn swap(work: Work) -> Work? {
-  taken_off = if @has_candy { Work { job: @job, string: @string, batch: @batch, motion: @motion } } else { none }
+  taken_off = if @has_candy {
+    Work { job: @job, string: @string, batch: @batch, motion: @motion }
+  } else {
+    none
+  }
+
   @job = work.job
   @string = work.string
   @batch = work.batch

@@ -36,6 +36,8 @@ pub fn take_on(job: Job) {
   close()
 }
 
+pub fn start_over() { offer_undo(kitchen.start_over()) }
+
 // A day that's given no number has one drawn.
 pub fn go_to_market(number: DayNumber?) {
   offer_undo(kitchen.start_day(number else (1 + Random.below(last_day))))

@@ -1,5 +1,5 @@
 import test_tabs { BrowserTab, TestColor, wait }
-import ./helpers { dip, dip_for, is_dipped, ledger, open_kitchen, stage }
+import ./helpers { candy_at_bottom, dip, dip_for, is_dipped, ledger, open_kitchen, stage }
 
 with test_tabs
 
@@ -118,12 +118,6 @@ test "the candy is drawn in the pot while it's dipped, and over it afterward" {
   tab.key_up("space")
   wait(0.8s)
   expect candy_below(tab, 430.0) == 0 and candy_below(tab, 87.0) >= 5
-}
-
-// How many points along the bottom of the pot show candy, which is paler than any syrup.
-fn candy_at_bottom(tab: BrowserTab) -> Int {
-  colors = List.filled_by(40, i => tab.color_at(stage, 540.0 + 5.0 * F64(i), 722.0))
-  colors.count(color => color.r > 170 and color.g > 110)
 }
 
 test "pieces that are dropped are drawn at the bottom of the pot" {

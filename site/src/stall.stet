@@ -2,7 +2,7 @@
 import ./kitchen
 import ./rules/customer { Line }
 import ./rules/day { Day }
-import ./ticket { OrdersButton, Sizes, Wishes }
+import ./ticket { JobButtons, Sizes, Wishes }
 import ./words
 
 pub view Stall(day: Day) {
@@ -14,7 +14,7 @@ pub view Stall(day: Day) {
       </b>
     </header>
     for line in Line.all { <Front day={day} line={line}/> }
-    <footer><OrdersButton/></footer>
+    <footer><JobButtons/></footer>
     <Sizes/>
   </section>
 }

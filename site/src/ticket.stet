@@ -51,19 +51,14 @@ view Buttons() {
         "Shelve it unfinished"
       }
     </button>
-    <button
-      class="icon"
-      aria-label="Start over"
-      data-tip="Start over"
-      on.click={shop.take_on(kitchen.job)}
-    >
-      <Icon name={icons.rotate_ccw}/>
-    </button>
-    <OrdersButton/>
+    <JobButtons/>
   </footer>
 }
 
-pub view OrdersButton() {
+pub view JobButtons() {
+  <button class="icon" aria-label="Start over" data-tip="Start over" on.click={shop.start_over()}>
+    <Icon name={icons.rotate_ccw}/>
+  </button>
   <button aria-label="Orders" on.click={shop.open(:order_book)}>
     <Icon name={icons.book_open}/><span class="wide-only">"Orders"</span>
   </button>
