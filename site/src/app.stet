@@ -1,8 +1,10 @@
+import widgets/shortcuts
 import widgets/toasts
 import widgets/tooltips
 import ./gauges { Ledger, Thermometer }
 import ./kitchen
 import ./order_book { OrderBook }
+import ./rules/customer { Line }
 import ./shelf { Shelf }
 import ./shop
 import ./showcase { Showcase }
@@ -17,9 +19,18 @@ with Speaker = BrowserSpeaker {}
 
 claim never uses Speaker.play except [sound.play]
 
+live sell_keys =
+  Line.all.map(line => shortcuts.Command { id: line, label: "Sell", keys: "{line.number()}" })
+
+var listener = shortcuts.Listener()
+
 // Space dips wherever the focus is, so that it still works after a click on some other button.
 // Enter presses those.
 fn press_key(event: KeyEvent) {
+  if kitchen.day is not none and @listener.press(event, @sell_keys) is some(line) {
+    kitchen.sell(line)
+  }
+
   if event.key != " " { return }
   event.prevent_default()
   kitchen.hold(:key(event.key))

@@ -62,3 +62,22 @@ pub fn candy_at_bottom(tab: BrowserTab) -> Int {
   colors = List.filled_by(40, i => tab.color_at(stage, 540.0 + 5.0 * F64(i), 722.0))
   colors.count(color => color.r > 170 and color.g > 110)
 }
+
+pub fn takings(tab: BrowserTab) -> Int { leading_number(tab.texts(css(".takings .coins"))[0]) }
+
+// Opens a day in a small window, whose picture is quicker to draw.
+pub fn open_market(day: Str) -> BrowserTab {
+  tab = open_kitchen()
+  tab.resize(320, 540)
+  go_to_market(tab, day)
+  tab
+}
+
+// Grows big crystals and drops them, and then grows a little more in the next cool spell.
+pub fn litter_the_pot(tab: BrowserTab) {
+  dip_for(tab, 6.5s)
+  wait(6.5s)
+  dip_for(tab, 9s)
+  wait(3.5s)
+  dip_for(tab, 1s)
+}

@@ -2,7 +2,7 @@
 import router
 import ./picture/motion { Motion }
 import ./rules/batch { Batch, tick_seconds }
-import ./rules/customer { DayNumber, flavor_on }
+import ./rules/customer { DayNumber, Line, flavor_on }
 import ./rules/day { Day, StringId }
 import ./rules/progress { Job }
 import ./rules/stick { Stick }
@@ -24,6 +24,9 @@ pub var day: Day? = none
 
 pub live texture = texture_of(@batch.crystals)
 pub live is_filled = @job.as_order()?.is_filled_by(@texture) else false
+
+// The lines whose customers would buy the string as it is.
+pub live buyers = Line.all.filter(line => @day?.can_sell(line, @string, @texture) else false)
 
 // The crystals that a string comes with don't count until the first press.
 pub live has_candy = @batch.age > 0 and @texture.grains > 0
@@ -62,6 +65,14 @@ pub fn start_day(number: DayNumber) -> Work? {
   taken_off = start(:free(flavor_on(number)))
   @day = Day(number, @string)
   taken_off
+}
+
+// Does nothing unless that line's customer would buy the string.
+pub fn sell(line: Line) {
+  edit today = @day else return
+  sale = today.sell(line, @string, @texture, @batch.worst_drop) else return
+  saved.add_stick(Stick.sold(@batch, today.number, sale, Clock.now()))
+  _ = start_over()
 }
 
 // Puts back a string that was taken off. That ends any day that it wasn't hung in.

@@ -1,19 +1,10 @@
-import test_tabs { BrowserTab, css, wait }
+import test_tabs { BrowserTab, css, role, wait }
 import ./helpers {
   candy_at_bottom, choose, clocks, customers, dip_for, go_to_market, is_at_market, ledger,
-  open_kitchen, shelved,
+  litter_the_pot, open_kitchen, open_market, takings, shelved,
 }
 
 with test_tabs
-
-// Grows big crystals and drops them, and then grows a little more in the next cool spell.
-fn litter_the_pot(tab: BrowserTab) {
-  dip_for(tab, 6.5s)
-  wait(6.5s)
-  dip_for(tab, 9s)
-  wait(3.5s)
-  dip_for(tab, 1s)
-}
 
 test "Start over keeps the day's pot, and a new day or an order gets a clean one" {
   set_time_limit(2m)
@@ -34,9 +25,7 @@ test "Start over keeps the day's pot, and a new day or an order gets a clean one
 
 test "Start over's Undo brings back the string and its pot, but not the time or a customer" {
   set_time_limit(2m)
-  tab = open_kitchen()
-  tab.resize(320, 540)  // A small picture is quicker to draw.
-  go_to_market(tab, "62")
+  tab = open_market("62")
   wait(7s)  // That makes 3:00 the start of a warm spell, in which the bottom melts.
   tab.press("space")
   wait(29s)
@@ -65,4 +54,92 @@ test "a string from a day that has ended comes back as free play, even in the sa
   tab.click("Undo")
   expect not is_at_market(tab) and tab.texts(css(".ticket h2")) == ["Peach special"]
   expect ledger(tab) == before and shelved(tab) == 0
+}
+
+fn sellable(tab: BrowserTab) -> List<Int> {
+  [1, 2, 3].filter(line => tab.is_enabled("Sell to line {line}"))
+}
+
+// Three cool spells, each followed by a rinse, make over 1,000 grains with few tiny crystals.
+fn grow_pebbles(tab: BrowserTab) {
+  for _ in 0..3 {
+    wait(0.6s)
+    dip_for(tab, 6s)
+    wait(1.4s)
+    dip_for(tab, 1.2s)
+    wait(2.8s)
+  }
+}
+
+test "a string that suits two customers is sold once, and is kept with its day and its coins" {
+  set_time_limit(2m)
+  tab = open_market("62")
+  expect customers(tab)[..2] == ["Full First Taste", "Full River Pebbles"]
+  for key in ["1", "2", "3"] { tab.press(key) }
+  expect sellable(tab).is_empty() and shelved(tab) == 0
+
+  grow_pebbles(tab)
+  (grains, before) = (ledger(tab)[1], clocks(tab))
+  expect sellable(tab) == [1, 2]
+  for key in ["3", "ctrl+1", "2", "1"] { tab.press(key) }
+  expect takings(tab) == 72 and shelved(tab) == 1 and ledger(tab)[1] < 150
+  expect tab.count(role(:dialog)) == 0 and not tab.is_visible("Undo")
+  expect customers(tab)[..2] == ["Full First Taste", "Medium River Pebbles"]
+  expect clocks(tab) == [before[0], before[1], "1:05", before[3]]
+  wait(1.2s)
+  expect clocks(tab)[1] < before[1]
+
+  tab.reload()
+  wait(0.5s)
+  expect tab.texts(css(".jar .sold")) == ["Day 62 72"]
+  tab.click(role(:button, "River Pebbles"))
+  expect tab.texts(css("dialog .sold")) == ["Sold on market day 62 for 72 coins."]
+  expect tab.texts(css("dialog dd"))[0] == grains.with_commas() and tab.count(css(".stars")) == 0
+  tab.press("escape")
+  tab.click("Orders")
+  expect tab.texts(css("dialog h2")) == ["Order book 0 of 24 stars"]
+}
+
+// Day 17 opens with a small First Taste at 9 coins, and then a full one at 15.
+test "a string that dropped a big crystal earns no tip, but the next one over that pot can" {
+  set_time_limit(2m)
+  tab = open_kitchen()
+  go_to_market(tab, "17")
+  litter_the_pot(tab)
+  dip_for(tab, 4s)
+  wait(6.5s)
+  dip_for(tab, 4s)
+  before = ledger(tab)
+  expect tab.count(css(".bonus.lost")) == 1
+  tab.double_click("Sell to line 1")
+  after = ledger(tab)
+  expect takings(tab) == 9 and shelved(tab) == 1 and tab.count(css(".bonus.lost")) == 0
+  expect after[2] == before[2] > 0 and after[0] + after[1] == before[0] + before[1]
+  wait(0.4s)
+  expect candy_at_bottom(tab) > 0
+
+  // Space still dips, though the button that has the focus is now off.
+  for _ in 0..2 {
+    wait(6.5s)
+    dip_for(tab, 5.5s)
+  }
+
+  tab.click("Sell to line 1")
+  expect takings(tab) == 9 + 18 and shelved(tab) == 2
+}
+
+test "a string that's had back by an Undo can be sold, after another has been" {
+  set_time_limit(2m)
+  tab = open_market("32")  // It opens with two small First Tastes.
+  dip_for(tab, 6.5s)
+  wait(6.5s)
+  dip_for(tab, 0.6s)
+  tab.click("Start over")
+  dip_for(tab, 5.4s)
+  tab.press("1")
+  expect takings(tab) == 10
+  tab.click("Undo")
+  expect takings(tab) == 10 and sellable(tab) == [1]
+  tab.press("1")
+  expect takings(tab) == 20 and shelved(tab) == 2 and not tab.is_visible("Undo")
 }

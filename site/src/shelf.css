@@ -41,6 +41,7 @@ p { position: absolute; inset: 5rem 0 auto; margin: 0; font-size: 0.9rem; font-s
 .jar:hover { translate: 0 -3px }
 .jar canvas { display: block; width: 4.3rem; height: 6.4rem }
 .jar :global(.stars) { position: absolute; inset: auto 0 0; line-height: 1.2; text-align: center }
+.sold { display: grid; justify-items: center; position: absolute; inset: auto 0 0; border-radius: 0 0 12px 12px; background: var(--panel); line-height: 1.2 }
 
 .jar::after { content: "✦"; position: absolute; top: 28%; left: 34%; color: #fff; scale: 0; animation: twinkle 3.1s infinite }
 li:nth-child(2n) .jar::after { top: 52%; left: 52%; animation-delay: 1.1s }
@@ -65,4 +66,5 @@ li:nth-child(3n) .jar::after { top: 18%; left: 50%; animation-delay: 2s }
   p { top: 2.2rem; font-size: 0.8rem }
   .jar { width: 2.25rem; height: 3.6rem; border-top-width: 0.25rem; font-size: 0.55rem }
   .jar canvas { width: 2.25rem; height: 3.35rem }
+  .sold > span { display: none }
 }

@@ -1,5 +1,6 @@
 // The sticks that have been made, each in its jar.
 import browser
+import ./coins { Coins }
 import ./picture/portrait
 import ./rules/stick { Stick }
 import ./saved
@@ -34,5 +35,8 @@ view Jar(stick: Stick, on.open) {
   >
     <canvas on.mount={paint(element, stick)}></canvas>
     if stick.stars > 0 { <StarRow stars={stick.stars}/> }
+    if stick.receipt is some(receipt) {
+      <span class="sold"><span>"Day {receipt.day} "</span><Coins count={receipt.coins}/></span>
+    }
   </button>
 }

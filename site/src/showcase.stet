@@ -18,6 +18,9 @@ pub view Showcase(stick: Stick, children: view()) {
     <div class="details">
       <h2>{stick.title()}</h2>
       <Verdict stick={stick}/>
+      if stick.receipt is some(receipt) {
+        <p class="sold">"Sold on market day {receipt.day} for {words.coins(receipt.coins)}."</p>
+      }
       <dl>
         <div><dt>"Grains"</dt><dd>{stick.grains().with_commas()}</dd></div>
         <div><dt>"Crystals"</dt><dd>{stick.gems.size}</dd></div>

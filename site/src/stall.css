@@ -17,3 +17,5 @@ header, .counter { display: flex; align-items: center; gap: 0.5rem }
 h2, h3 { flex: 1; margin: 0; font-size: 1.1rem }
 
 footer { display: flex; gap: 0.4rem }
+.bonus { flex: 1 }
+.bonus.lost { text-decoration: line-through }

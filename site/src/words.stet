@@ -71,6 +71,8 @@ pub fn target_of(wish: Wish) -> Text {
   }
 }
 
+pub fn coins(count: Int) -> Text { count.with_noun("coin", "coins") }
+
 pub fn minutes_and_seconds(seconds: Int) -> Text { "{seconds / 60}:{(seconds % 60).zero_pad(2)}" }
 
 // This is rounded up, so that it only reads 0:00 once the time has gone.

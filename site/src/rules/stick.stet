@@ -1,12 +1,17 @@
 // A finished stick of candy, as it's kept on the shelf.
 import json { Json }
 import ./batch { Batch, ticks_a_second }
+import ./customer { DayNumber, flavor_on }
+import ./day { Sale }
 import ./gem { Gem }
 import ./order { Flavor, Order, Stars }
 import ./texture { texture_of }
 
+// What a stick was sold as at the market, and what it fetched.
+pub data Receipt { order: Order, day: DayNumber, coins: Int }
+
 pub data Stick {
-  // The order that it filled, if any.
+  // The order from the book that it filled, if any.
   order: Order?,
   flavor: Flavor,
   stars: Stars,
@@ -14,6 +19,7 @@ pub data Stick {
   worst_drop: Int,
   gems: List<Gem>,
   made_at: Moment,
+  receipt: Receipt? = none,
 }
 
 Stick is Json
@@ -31,7 +37,7 @@ pub fn Stick.of(batch: Batch, order: Order?, flavor: Flavor, made_at: Moment) ->
   }
 
   claim result.seconds == batch.age / ticks_a_second and result.worst_drop == batch.worst_drop
-  claim result.flavor == flavor and result.made_at == made_at
+  claim result.flavor == flavor and result.made_at == made_at and result.receipt is none
 
   // The shelf shows all the sugar that was on the string, crystal by crystal.
   claim result.gems.map(gem => gem.size) == batch.crystals.map(crystal => crystal.size())
@@ -51,7 +57,19 @@ pub fn Stick.of(batch: Batch, order: Order?, flavor: Flavor, made_at: Moment) ->
   }
 }
 
+pub fn Stick.sold(batch: Batch, day: DayNumber, sale: Sale, made_at: Moment) -> Stick {
+  claim result.receipt == Receipt { order: sale.customer.order, day, coins: sale.coins }
+  claim result.gems.map(gem => gem.size) == batch.crystals.map(crystal => crystal.size())
+
+  // A sale never earns stars, or counts as an order from the book.
+  claim result.stars == 0 and result.order is none
+
+  receipt = Receipt { order: sale.customer.order, day, coins: sale.coins }
+  Stick { ..Stick.of(batch, none, flavor_on(day), made_at), receipt }
+}
+
 pub fn Stick.title(self) -> Text {
+  if @receipt is some(receipt) { return receipt.order.title }
   if @order is some(order) { order.title } else { "{@flavor.label} special" }
 }
 
