@@ -12,6 +12,7 @@ import ./sound
 import ./speaker { BrowserSpeaker, Speaker }
 import ./stage { DipButton, Stage }
 import ./stall { Stall }
+import ./summary { Summary }
 import ./ticket { Ticket }
 import ./toggles { Toggles }
 
@@ -70,6 +71,7 @@ view OpenDialog() {
 
   match dialog {
     :order_book => <OrderBook/>
+    :summary(day) => <Summary day={day}/>
     :served(stick) => <Showcase stick={stick}>
       <button class="primary" autofocus on.click={shop.close()}>
         if stick.order is none {

@@ -21,6 +21,7 @@ var newest_string: StringId = 0
 
 // During a day the job is free play in its flavor, which is all that's left of it afterward.
 pub var day: Day? = none
+pub live is_closing_time = @day?.is_over() else false
 
 pub live texture = texture_of(@batch.crystals)
 pub live is_filled = @job.as_order()?.is_filled_by(@texture) else false
@@ -163,7 +164,7 @@ task run_stove {
     seconds = min(now - last_frame, 250.0) / 1000.0
     last_frame = now
     @seconds_owed += seconds
-    while @seconds_owed >= tick_seconds {
+    while @seconds_owed >= tick_seconds and not @is_closing_time {
       @seconds_owed -= tick_seconds
       tick()
     }

@@ -12,3 +12,10 @@ pub view Modal(children: view(), ...dialog) {
     children()
   </dialog.Dialog>
 }
+
+// For one that opens unasked. It ignores a click outside, which was probably meant as a dip.
+pub view SuddenModal(children: view(), ...dialog) {
+  <dialog.AlertDialog ... on.close={shop.close()} on.keydown={ignore_held_key(event)}>
+    children()
+  </dialog.AlertDialog>
+}

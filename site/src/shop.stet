@@ -2,12 +2,13 @@
 import widgets/toasts
 import ./kitchen { Work }
 import ./rules/customer { DayNumber, last_day }
+import ./rules/day { Day }
 import ./rules/progress { Job }
 import ./rules/stick { Stick }
 import ./saved
 import ./sound
 
-pub type Dialog = order_book | served(Stick) | inspecting(key: Text, stick: Stick)
+pub type Dialog = order_book | served(Stick) | inspecting(key: Text, stick: Stick) | summary(Day)
 
 pub var dialog: Dialog? = none
 
@@ -42,6 +43,15 @@ pub fn start_over() { offer_undo(kitchen.start_over()) }
 pub fn go_to_market(number: DayNumber?) {
   offer_undo(kitchen.start_day(number else (1 + Random.below(last_day))))
   close()
+}
+
+task close_market {
+  run while kitchen.is_closing_time
+
+  day = copy kitchen.day else return
+  _ = kitchen.start(kitchen.job)
+  sound.fanfare(0)
+  open(:summary(day))
 }
 
 // Candy that's been taken off the stove can be had back for a few seconds, and so can any that's

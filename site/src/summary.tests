@@ -1,0 +1,76 @@
+import test_tabs { BrowserTab, css, role, wait }
+import ./helpers { clocks, customers, dip_for, is_at_market, ledger, open_market, shelved, takings }
+
+with test_tabs
+
+fn summary(tab: BrowserTab) -> List<Text> { tab.texts(css(".summary :is(h2, li, p)")) }
+
+// Sells a small First Taste in the first two swings of the stove.
+fn sell_first_taste(tab: BrowserTab) {
+  dip_for(tab, 6.5s)
+  wait(6.5s)
+  dip_for(tab, 5s)
+  wait(6s)
+  tab.press("1")
+}
+
+test "at 0:00 the candy is shelved unsold, and a summary shows the day and offers it again" {
+  set_time_limit(5m)
+  tab = open_market("62")
+  sell_first_taste(tab)
+  wait(192s)
+  dip_for(tab, 6.5s)
+  wait(6.5s)
+  dip_for(tab, 5.5s)
+  wait(5s)
+  expect clocks(tab)[0] == "0:01" and tab.is_enabled("Sell to line 1")
+  grains = ledger(tab)[1]
+  wait(1s)
+  expect summary(tab) == [
+    "Day 62 has closed",
+    "Full First Taste with a tip of 3 18",
+    "Takings 18",
+    "No medal",
+    "Bronze is from 250 coins.",
+    "8 customers left unserved.",
+  ]
+  expect shelved(tab) == 2 and tab.count(css(".jar .sold")) == 1
+
+  // The player hasn't noticed yet.
+  for key in ["space", "1"] { tab.press(key) }
+  tab.point_at(css(".summary"), 150.0, 510.0 - tab.bounding_box(css(".summary")).y)
+  tab.pointer_down()
+  tab.pointer_up()
+  tab.click("Same day again")
+  expect clocks(tab) == ["4:00", "0:55", "1:05", "1:35"] and takings(tab) == 0
+  expect customers(tab) == ["Full First Taste", "Full River Pebbles", "Medium Sugared Gems"]
+  tab.click(role(:button, "Lime special"))
+  expect tab.texts(css("dialog dd"))[0] == grains.with_commas()
+}
+
+test "a string that's behind an Undo at 0:00 comes back as free play" {
+  set_time_limit(5m)
+  tab = open_market("42")
+  tab.press("space")
+  wait(228.2s)
+  dip_for(tab, 6s)
+  wait(4s)
+  before = ledger(tab)
+  expect clocks(tab)[0] == "0:02"
+  tab.click("Start over")
+  wait(2.2s)
+  expect summary(tab) == [
+    "Day 42 has closed",
+    "Nothing was sold.",
+    "Takings 0",
+    "No medal",
+    "Bronze is from 250 coins.",
+    "9 customers left unserved.",
+  ]
+  is_closed = each(true, false)
+  tab.click(if is_closed { "Close" } else { "New day" })
+  expect is_at_market(tab) != is_closed and not tab.has_text(css("main"), "Day 42")
+  tab.click("Undo")
+  expect ledger(tab) == before and not is_at_market(tab) and shelved(tab) == 0
+  expect tab.texts(css(".ticket h2")) == ["Honey special"]
+}
