@@ -81,3 +81,12 @@ pub fn litter_the_pot(tab: BrowserTab) {
   wait(3.5s)
   dip_for(tab, 1s)
 }
+
+// Grows enough for any First Taste in two swings of the stove, and sells it to the first line.
+pub fn sell_first_taste(tab: BrowserTab) {
+  dip_for(tab, 6.5s)
+  wait(6.5s)
+  dip_for(tab, 5s)
+  wait(6s)
+  tab.press("1")
+}

@@ -5,6 +5,7 @@ import ./rules/batch { Batch, tick_seconds }
 import ./rules/customer { DayNumber, Line, flavor_on }
 import ./rules/day { Day, StringId }
 import ./rules/progress { Job }
+import ./rules/score { Score }
 import ./rules/stick { Stick }
 import ./rules/texture { texture_of, tiny_below }
 import ./saved
@@ -72,7 +73,9 @@ pub fn start_day(number: DayNumber) -> Work? {
 pub fn sell(line: Line) {
   edit today = @day else return
   sale = today.sell(line, @string, @texture, @batch.worst_drop) else return
-  saved.add_stick(Stick.sold(@batch, today.number, sale, Clock.now()))
+  score = Score { day: today.number, takings: today.takings() }
+  saved.add_stick(Stick.sold(@batch, score.day, sale, Clock.now()))
+  saved.record_score(score)
   _ = start_over()
 }
 

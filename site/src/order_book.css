@@ -7,6 +7,7 @@ h3 { font: 0.9rem var(--font-sans); color: var(--faint) }
 
 .market { display: flex; flex-flow: row wrap; align-items: center; gap: 0.5rem; max-width: none; margin: 0.6rem 0 0; padding: 0.6rem 0.8rem; border-radius: 12px; background: #ffcb611c }
 .market p { flex: 1 1 14rem; margin: 0 }
+.best { display: block; color: var(--gold) }
 .market input { width: 6rem }
 .market [role="alert"] { flex-basis: 100%; font-size: 0.9rem; color: var(--warm) }
 

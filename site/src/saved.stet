@@ -3,6 +3,7 @@ import json { Json }
 import page
 import storage
 import ./rules/progress { Progress }
+import ./rules/score { Score, better_of }
 import ./rules/stick { Stick }
 
 pub data Settings { has_sound: Bool = true, shows_grains: Bool = false }
@@ -12,8 +13,12 @@ live saved_settings = storage.slot("settings", Settings {})
 live saved_progress = storage.slot("progress", Progress {})
 live saved_sticks = storage.records<Stick>("sticks")
 
+// This area outlasts a crash, as the sticks do.
+live saved_best = storage.slot<Score?>("best", none, area: :unsent)
+
 pub live settings = @saved_settings.value
 pub live progress = @saved_progress.value
+pub live best = @saved_best.value
 
 // Each stick comes with its key, and the newest is first.
 pub live sticks =
@@ -38,6 +43,8 @@ task recover_stars {
 
   for stick in copy @unrecorded { record_stars(stick) }
 }
+
+pub fn record_score(score: Score) { @saved_best.change(it => it = better_of(it, score)) }
 
 pub fn remove_stick(key: Str) { @saved_sticks.remove(key) }
 pub fn restore_stick(key: Str, stick: Stick) { @saved_sticks.set(key, stick) }

@@ -4,6 +4,7 @@ import ./coins { Coins }
 import ./modal { SuddenModal }
 import ./rules/day { Day, Sale }
 import ./rules/score { Medal, medal_for }
+import ./saved
 import ./shop
 import ./words
 
@@ -26,6 +27,7 @@ pub view Summary(day: Day) {
     <div class="verdict">
       <Award takings={day.takings()}/>
       <p class="unserved">"{day.unserved.with_noun("customer", "customers")} left unserved."</p>
+      <p>{words.best_takings(saved.best)}</p>
     </div>
     <footer>
       <button class="primary" on.click={shop.go_to_market(day.number)}>"Same day again"</button>

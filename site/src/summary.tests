@@ -1,18 +1,11 @@
 import test_tabs { BrowserTab, css, role, wait }
-import ./helpers { clocks, customers, dip_for, is_at_market, ledger, open_market, shelved, takings }
+import ./helpers {
+  clocks, customers, dip_for, is_at_market, ledger, open_market, sell_first_taste, shelved, takings,
+}
 
 with test_tabs
 
 fn summary(tab: BrowserTab) -> List<Text> { tab.texts(css(".summary :is(h2, li, p)")) }
-
-// Sells a small First Taste in the first two swings of the stove.
-fn sell_first_taste(tab: BrowserTab) {
-  dip_for(tab, 6.5s)
-  wait(6.5s)
-  dip_for(tab, 5s)
-  wait(6s)
-  tab.press("1")
-}
 
 test "at 0:00 the candy is shelved unsold, and a summary shows the day and offers it again" {
   set_time_limit(5m)
@@ -33,6 +26,7 @@ test "at 0:00 the candy is shelved unsold, and a summary shows the day and offer
     "No medal",
     "Bronze is from 250 coins.",
     "8 customers left unserved.",
+    "Best takings: 18 coins, on day 62.",
   ]
   expect shelved(tab) == 2 and tab.count(css(".jar .sold")) == 1
 
@@ -66,6 +60,7 @@ test "a string that's behind an Undo at 0:00 comes back as free play" {
     "No medal",
     "Bronze is from 250 coins.",
     "9 customers left unserved.",
+    "No best takings yet.",
   ]
   is_closed = each(true, false)
   tab.click(if is_closed { "Close" } else { "New day" })

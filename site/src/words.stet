@@ -1,6 +1,7 @@
 // What the page says about orders.
 import ./rules/batch { ticks_a_second }
 import ./rules/order { Measure, Order, Wish, amount_of }
+import ./rules/score { Score }
 import ./rules/texture { Texture }
 
 pub table customer_of(order: Order) -> Str {
@@ -72,6 +73,11 @@ pub fn target_of(wish: Wish) -> Text {
 }
 
 pub fn coins(count: Int) -> Text { count.with_noun("coin", "coins") }
+
+pub fn best_takings(best: Score?) -> Text {
+  score = best else return "No best takings yet."
+  "Best takings: {coins(score.takings)}, on day {score.day}."
+}
 
 pub fn minutes_and_seconds(seconds: Int) -> Text { "{seconds / 60}:{(seconds % 60).zero_pad(2)}" }
 
