@@ -76,6 +76,7 @@ pub fn sell(line: Line) {
   score = Score { day: today.number, takings: today.takings() }
   saved.add_stick(Stick.sold(@batch, score.day, sale, Clock.now()))
   saved.record_score(score)
+  sound.till()
   _ = start_over()
 }
 
@@ -178,7 +179,7 @@ task run_stove {
 
 fn tick() {
   (was_dipped, was_slipping, was_filled) = (@batch.is_dipped(), @batch.is_slipping(), @is_filled)
-  (seeded, crystals) = (@batch.sugar.seeded, @batch.crystals.size)
+  (seeded, crystals, earlier_buyers) = (@batch.sugar.seeded, @batch.crystals.size, copy @buyers)
   fallen = @batch.tick(@is_held_down)
   @motion.follow(@batch, fallen)
   if edit @day is some(day) { day.tick() }
@@ -186,6 +187,7 @@ fn tick() {
   if @batch.is_dipped() and not was_dipped { sound.splash() }
   if @batch.is_slipping() and not was_slipping { sound.warn() }
   if @is_filled and not was_filled { sound.bell() }
+  if @buyers.any(line => not earlier_buyers.has(line)) { sound.bell() }
   if @batch.sugar.seeded > seeded { sound.chime(seeded) }
   if @batch.crystals.size < crystals { sound.fizz() }
   for piece in fallen {

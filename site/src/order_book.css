@@ -5,10 +5,11 @@ h2 { margin: 0; font-size: 1.7rem }
 h2 small { margin-left: 0.3rem; font: 0.9rem var(--font-sans); letter-spacing: 0; color: var(--gold) }
 h3 { font: 0.9rem var(--font-sans); color: var(--faint) }
 
-.market { display: flex; flex-flow: row wrap; align-items: center; gap: 0.5rem; max-width: none; margin: 0.6rem 0 0; padding: 0.6rem 0.8rem; border-radius: 12px; background: #ffcb611c }
+.market { display: flex; flex-flow: row wrap; align-items: center; gap: 0.5rem; max-width: none; margin: 0.6rem 0; padding: 0.6rem 0.8rem; border-radius: 12px; background: #ffcb611c }
 .market p { flex: 1 1 14rem; margin: 0 }
 .best { display: block; color: var(--gold) }
 .market input { width: 6rem }
+.market button { align-self: center }
 .market [role="alert"] { flex-basis: 100%; font-size: 0.9rem; color: var(--warm) }
 
 ol { display: grid; grid-template-columns: repeat(auto-fit, minmax(15rem, 1fr)); gap: 0.5rem; padding: 0; list-style: none }

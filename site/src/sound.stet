@@ -40,6 +40,14 @@ pub fn warn() {
 
 pub fn bell() { play(note(5), 0.09, 0.9) }
 
+// The drawer clunks, and then its bell rings twice.
+pub fn till() {
+  play(140.0, 0.14, 0.08, bend: 0.6)
+  for i in 0..2 {
+    play(4.0 * note(3 * i), 0.07, 0.9, delay: 0.08 + 0.09 * F64(i))
+  }
+}
+
 pub fn fanfare(stars: Int) {
   for i in 0..3 + stars { play(note(i), 0.08, 0.8, delay: 0.09 * F64(i)) }
 }

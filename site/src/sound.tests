@@ -1,5 +1,5 @@
-import test_tabs { wait }
-import ./helpers { dip, dip_for, open_kitchen }
+import test_tabs { css, wait }
+import ./helpers { dip, dip_for, open_kitchen, open_market }
 
 // It wakes once it has refused this many times.
 shared type FakeSpeaker { refusals: Int = 0, asked: Int = 0 }
@@ -37,4 +37,18 @@ test "a first dip by finger stores up no sounds, and the sound is on once it lif
   wait(1s)
   tab.click("Shelve it unfinished")
   expect Speaker.play.calls.size >= 3
+}
+
+test "the till rings for a sale, and not for a key that sells nothing"
+    with test_tabs, Speaker = FakeSpeaker {} {
+  set_time_limit(2m)
+  tab = open_market("32")
+  dip_for(tab, 6.5s)
+  wait(6.5s)
+  dip_for(tab, 4s)
+  heard = Speaker.play.calls.size
+  tab.press("3")
+  expect Speaker.play.calls.size == heard and tab.count(css(".ringing")) == 0
+  tab.press("1")
+  expect Speaker.play.calls.size == heard + 3 and tab.count(css(".ringing")) == 1
 }

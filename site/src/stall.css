@@ -1,21 +1,70 @@
 .stall {
+  --awning: 1.7rem;
+  --face: 2.9rem;
+  --pencil: #6d5668;
   display: flex;
   flex-direction: column;
-  gap: 0.4rem;
   position: relative;
-  padding: 0.8rem;
-  border-radius: 6px;
+  padding: calc(var(--awning) + 0.4rem) 0.8rem 0.5rem;
+  border-bottom: 0.45rem solid #b47a4e;
+  border-radius: 8px 8px 3px 3px;
   background: var(--cream);
   color: #35203a;
-  --pencil: #6d5668;
+  line-height: 1.2;
 }
 
-.stall small { color: var(--pencil) }
+/* The awning has a scallop to each stripe. */
+.stall::before {
+  content: "";
+  position: absolute;
+  inset: 0 0 auto;
+  height: var(--awning);
+  border-radius: 8px 8px 0 0;
+  background: linear-gradient(#0003, #0000 60%), linear-gradient(90deg, #d63c4f 50%, #ffdfc2 0) 0 0 / calc(100% / 5.5) 100%;
+  mask: radial-gradient(50% 45% at 50% 55%, #000 96%, #0000) 0 0 / calc(100% / 11) 100% repeat-x, linear-gradient(#000 55%, #0000 0);
+}
+
+.stall :global(small) { color: var(--pencil); font-family: var(--font-sans); font-weight: 400; letter-spacing: 0 }
 .stall :global(p), .stall :global(ul) { margin: 0; padding: 0; list-style: none }
+.urgent { color: #c2182d }
 
-header, .counter { display: flex; align-items: center; gap: 0.5rem }
-h2, h3 { flex: 1; margin: 0; font-size: 1.1rem }
+header { display: flex; align-items: center; gap: 0.6rem; margin-bottom: 0.4rem }
+h2 { flex: 1; margin: 0; font-size: 1.15rem; line-height: 1; white-space: nowrap }
+h2 small { display: block; font-size: 0.75rem }
+.clock { font-size: 1.6rem; font-variant-numeric: tabular-nums }
 
-footer { display: flex; gap: 0.4rem }
-.bonus { flex: 1 }
-.bonus.lost { text-decoration: line-through }
+.till { display: flex; justify-content: end; position: relative; min-width: 3.6em; padding: 0.2em 0.4em; border: 2px solid #c8964f; border-bottom-width: 0.3em; border-radius: 0.5em 0.5em 2px 2px; background: var(--wall); color: var(--gold); font-size: 1.2rem }
+.paid { position: absolute; top: 100%; right: 0; z-index: 1; padding: 0 0.3em; border-radius: 0.5em; background: #12733f; color: #fff; font-weight: 700; opacity: 0; pointer-events: none }
+.ringing { animation: ring 0.5s }
+.ringing .paid { animation: drop-in 1.3s ease-in }
+
+.customer { padding: 0.4rem 0; border-top: 1px dashed #35203a40 }
+.counter { display: grid; grid-template: "face name name sell" "face price wait sell" / var(--face) auto minmax(0, 1fr) auto; align-items: center; gap: 0 0.5rem; position: relative }
+.portrait { grid-area: face; overflow: hidden; border-radius: 50%; background: #f1d9ae }
+.portrait :global(svg) { display: block; width: 100%; height: auto; animation: step-up 0.4s ease-out }
+h3 { grid-area: name; align-self: end; margin: 0; font: 700 1rem/1.1 var(--font-heading); letter-spacing: 0 }
+h3 small { font-size: 0.75rem }
+.price { grid-area: price; display: flex; align-self: start }
+.wait { grid-area: wait; align-self: start; font-variant-numeric: tabular-nums }
+.wait.urgent { font-weight: 700 }
+
+.sell { grid-area: sell; gap: 0.3rem; padding-inline: 0.55rem; font-weight: 700 }
+.sell:enabled { border-color: #12733f; background: #12733f; color: #fff }
+.sell kbd { border-color: currentColor; background: none; color: inherit; font-size: 0.65rem }
+
+/* There's always room for two wishes, so that a new customer doesn't move the buttons below. */
+.wants { --wish: 1.3rem; min-height: calc(2 * var(--wish)); font-size: 0.85rem }
+.stall .wants :global(.wishes li) { min-height: var(--wish); padding: 0; border: 0 }
+.stall .wants :global(.wishes li b) { font-size: 1.1em }
+
+footer { display: flex; align-items: center; gap: 0.4rem; padding: 0.4rem 0; border-top: 1px dashed #35203a40 }
+footer :global(button), .sell:disabled { background: #35203a14 }
+.stall .bonus { flex: 1; color: #8a4f05 }
+.stall .bonus.lost { color: var(--pencil); text-decoration: line-through }
+
+@keyframes ring { 15%, 55% { rotate: -7deg; scale: 1.12 } 35%, 75% { rotate: 6deg } }
+@keyframes drop-in { 0%, 70% { opacity: 1; translate: 0 0 } 100% { opacity: 0; translate: 0 -60% } }
+@keyframes step-up { from { translate: 0 100% } }
+
+@media (prefers-reduced-motion: reduce) { .ringing, .portrait :global(svg) { animation: none } }
+@media (hover: none) { .sell kbd { display: none } }

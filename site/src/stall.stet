@@ -1,20 +1,29 @@
 // The market stall, which stands in the ticket's place for a day.
 import ./coins { Coins }
+import ./face { Face, Mood }
 import ./kitchen
+import ./rules/batch { ticks_a_second }
 import ./rules/customer { Line }
 import ./rules/day { Day }
 import ./rules/texture { tiny_below }
 import ./ticket { JobButtons, Sizes, Wishes }
 import ./words
 
+const last_moments = 10 * ticks_a_second
+
 pub view Stall(day: Day) {
   <section class="stall light" aria-label="The market stall">
     <header>
       <h2>"Day {day.number} " <small>{kitchen.job.flavor().label}</small></h2>
-      <b class="clock" role="timer" aria-label="Time until closing">
+      <b
+        class="clock"
+        class.urgent={day.ticks_left <= last_moments}
+        role="timer"
+        aria-label="Time until closing"
+      >
         {words.time_left(day.ticks_left)}
       </b>
-      <span class="takings" role="status" aria-label="Takings"><Coins count={day.takings()}/></span>
+      <Till day={day}/>
     </header>
     for line in Line.all { <Front day={day} line={line}/> }
     <footer>
@@ -27,27 +36,44 @@ pub view Stall(day: Day) {
   </section>
 }
 
+// Each sale draws it afresh, which sets it ringing.
+view Till(day: Day) {
+  <div class="takings" role="status" aria-label="Takings">
+    <span key={day.sales.size} class="till" class.ringing={not day.sales.is_empty()}>
+      <Coins count={day.takings()}/>
+      if day.sales.last() is some(sale) {
+        <span class="paid" aria-hidden="true">"+{sale.coins}"</span>
+      }
+    </span>
+  </div>
+}
+
 // The customer at the front of a line.
 view Front(day: Day, line: Line) {
+  live turn = day.turn(line)
   live customer = day.customer(line)
+  live would_buy = kitchen.buyers.has(line)
+  live is_leaving = @turn.ticks_left <= last_moments
+  live mood = if @would_buy { Mood.delighted } else if @is_leaving { :impatient } else { :hopeful }
 
   <div class="customer">
     <div class="counter">
+      <span key={@turn.place} class="portrait"><Face looks={@customer.looks} mood={@mood}/></span>
       <h3><small>"{@customer.portion.label} "</small>{@customer.order.title}</h3>
       <span class="price"><Coins count={@customer.price()}/></span>
-      <span class="wait" role="timer" aria-label="Time until they leave">
-        {words.time_left(day.turn(line).ticks_left)}
+      <span class="wait" class.urgent={@is_leaving} role="timer" aria-label="Time until they leave">
+        {words.time_left(@turn.ticks_left)}
       </span>
       <button
         class="sell"
         aria-label="Sell to line {line.number()}"
         aria-keyshortcuts="{line.number()}"
-        disabled={not kitchen.buyers.has(line)}
+        disabled={not @would_buy}
         on.click={kitchen.sell(line)}
       >
         "Sell" <kbd>{line.number()}</kbd>
       </button>
     </div>
-    <Wishes wishes={@customer.wishes()}/>
+    <div class="wants"><Wishes wishes={@customer.wishes()}/></div>
   </div>
 }

@@ -1,7 +1,7 @@
 import test_tabs { BrowserTab, css, role, wait }
 import ./helpers {
   choose, clocks, customers, dip_for, go_to_market, grow_first_taste, is_at_market, ledger,
-  open_kitchen, shelved,
+  open_kitchen, open_market, shelved,
 }
 
 with test_tabs
@@ -104,4 +104,18 @@ test "the browser asks before leaving a day that has started, even with a new st
   tab.press("space")
   tab.reload()
   expect tab.browser_messages() == ["Leave site?"] and not is_at_market(tab)
+}
+
+test "a face shows whether its customer is hopeful, about to leave or ready to buy" {
+  set_time_limit(2m)
+  tab = open_market("62")
+  face = css(".customer:first-of-type .face")
+  tab.press("space")
+  wait(44s)
+  expect tab.name_of(face) == "They look hopeful"
+  wait(1.4s)
+  expect tab.name_of(face) == "They look impatient"
+  wait(2.6s)
+  grow_first_taste(tab)
+  expect tab.name_of(face) == "They look delighted"
 }
