@@ -20,6 +20,7 @@ body { background: var(--wall) }
 
 /* The picture fills the window, and the other parts stand to each side of the pot. */
 .kitchen {
+  --free: clamp(13rem, 100vw - 46rem, 22rem);
   display: grid;
   grid-template: minmax(0, 1fr) / minmax(17rem, 21rem) minmax(14rem, 34rem) minmax(17rem, 21rem);
   justify-content: center;
@@ -99,6 +100,10 @@ dialog::backdrop { background: #0a0510c0 }
 /* A toast mustn't cover the candy, or the button that's being held. */
 .toasts { --toasts-inset: auto calc(50vw - 11rem) 0 auto }
 
+/* Nor may it cover the market's stall or the forecast, so there it narrows to the room that's free. */
+.kitchen:has(.stall) .toasts { --toasts-inset: auto calc(50vw - var(--free) / 2) 0 auto; width: var(--free); min-width: 0; padding: 0.3rem }
+.kitchen:has(.stall) .toast { gap: 0.2rem; padding: 0.3rem 0.2rem 0.3rem 0.6rem; font-size: 0.8rem; line-height: 1.15 }
+
 @media (max-height: 46rem) {
   .kitchen { padding-block: 2rem 1.2rem }
   .side { gap: 0.5rem }
@@ -115,6 +120,7 @@ dialog::backdrop { background: #0a0510c0 }
   .kitchen {
     --ticket: max(9.6rem, 36vw);
     --around-pot: 16rem;
+    --free: min(100vw - var(--ticket) - 0.5rem, 22rem);
     grid-template: auto clamp(9rem, 100svh - var(--around-pot), 135vw) auto auto auto / var(--ticket) minmax(0, 1fr);
     gap: 0.35rem;
     height: auto;
@@ -137,7 +143,12 @@ dialog::backdrop { background: #0a0510c0 }
 
   .controls { grid-row: 3; gap: 0.35rem; padding: 0.5rem 0.6rem }
   .dip { height: 3.1rem }
-  .toasts { --toasts-inset: 0 0 auto auto }
+  .toasts, .kitchen:has(.stall) .toasts { --toasts-inset: 0 0 auto auto }
+}
+
+/* A touch screen has bigger buttons, which would push the dip button off the bottom. */
+@media (max-width: 52rem) and (pointer: coarse) {
+  .toggles { margin-block: 0 }
 }
 
 /* The pot gets whatever height the title and the controls leave, so on a short phone they give some up. */
@@ -153,6 +164,7 @@ dialog::backdrop { background: #0a0510c0 }
     grid-template: auto minmax(0, 1fr) auto auto / minmax(0, 19rem) minmax(44dvh, 1fr) minmax(0, 19rem);
     gap: 0.3rem;
     height: 100dvh;
+    --free: min(50vw, 22rem);
     min-height: 19rem;
     padding: 4.5dvh 0.5rem 0.4rem;
   }
@@ -167,4 +179,5 @@ dialog::backdrop { background: #0a0510c0 }
   .controls { grid-area: 3 / 3 / -1; grid-template-columns: minmax(0, 1fr); position: relative; gap: 0.2rem; padding: 0.35rem 0.5rem 0.45rem; border-radius: 14px }
   .dip { height: 2.75rem; font-size: 1.05rem }
   .toasts { --toasts-inset: auto auto 0 0 }
+  .kitchen:has(.stall) .toasts { --toasts-inset: 0 0 auto auto }
 }

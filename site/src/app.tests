@@ -1,5 +1,5 @@
-import test_tabs { BoundingBox, BrowserTab, css, wait }
-import ./helpers { dip, dip_for, grow_first_taste, ledger, open_kitchen, stage }
+import test_tabs { BoundingBox, BrowserTab, css, open_blank_tab, role, wait }
+import ./helpers { dip, dip_for, go_to_market, grow_first_taste, ledger, open_kitchen, stage }
 
 with test_tabs
 
@@ -103,6 +103,70 @@ test "in any window from 320 by 540, all that's needed to fill an order is in vi
     window = resize(tab, width, height)
     expect_in_view(tab, window, ".ticket", ["h2", ".wishes li", ".bonuses li", "button"])
     expect_in_view(tab, window, ".controls", [".zone", "meter", ".forecast", ".advice", ".dip"])
+  }
+}
+
+// This day has the longest names and the most wishes. Two Undos are up.
+fn open_busy_market(has_touch: Bool) -> BrowserTab {
+  tab = open_blank_tab()
+  if has_touch { tab.add_touch_screen() }
+  tab.visit("/")
+  tab.set_frame_rate(5)
+  tab.resize(320, 540)
+  go_to_market(tab, "9855")
+  tab.click("Show the wishes of line 3")
+  for _ in 0..2 {
+    dip_for(tab, 0.6s)
+    tab.click(role(:button, "Start over"))
+  }
+
+  tab
+}
+
+fn expect_market_in_view(tab: BrowserTab, width: Int, height: Int) {
+  window = resize(tab, width, height)
+  is_phone = width <= 576 or height <= 480
+  wishes = if is_phone { ".chosen .wishes li" } else { ".wishes li" }
+  parts = [
+    "h2",
+    ".clock",
+    ".till",
+    ".face",
+    "h3",
+    ".price",
+    ".wait",
+    ".sell",
+    wishes,
+    "footer button",
+  ]
+  expect_in_view(tab, window, ".stall", parts)
+  expect_in_view(tab, window, ".controls", [".forecast", ".dip"])
+  expect tab.texts(css(".wishes li")).size == if is_phone { 3 } else { 7 }
+  expect not tab.overflows_horizontally(css(".stall"))
+
+  // Nothing runs into its neighbor, or is under an Undo.
+  expect tab.count("Undo") == 2
+  boxes = tab.bounding_boxes(
+    css(".stall :is(h2, .clock, .till, .face, h3, .price, .wait, .sell), .forecast, .dip, .toast")
+  )
+  for i, box in boxes { expect not boxes[..i].any(other => other.overlaps(box)) }
+}
+
+test "in any window from 320 by 540, all that's needed at the market is in view" {
+  set_time_limit(3m)
+  (width, has_touch) = (each(320, 390, 545, 577, 720, 832, 833, 960), each(false, true))
+  tab = open_busy_market(has_touch)
+  for height in [540, 576, 577, 640, 704, 705, 736, 737, 900] {
+    expect_market_in_view(tab, width, height)
+  }
+}
+
+test "on a phone on its side, all that's needed at the market is in view" {
+  set_time_limit(2m)
+  tab = open_busy_market(each(false, true))
+  for (width, height) in sideways_phones[..]
+      + [(568, 426), (640, 480), (642, 481), (1024, 481), (1366, 640)] {
+    expect_market_in_view(tab, width, height)
   }
 }
 

@@ -11,7 +11,10 @@ const hairdos: [(Str, Str); 5] = [
   ("", "M9 19Q8 6 20 6T31 19Q28 12 23 11Q17 15 11 14Z"),
   ("M7 33V18a13 13 0 0 1 26 0V33Z", "M9 19Q9 7 20 7T31 19Q23 16 20 11Q17 16 9 19Z"),
   ("M15 6a5 5 0 1 1 10 0a5 5 0 1 1 -10 0", "M9 19Q9 7 20 7T31 19Q29 12 20 12T9 19Z"),
-  ("M8 24Q1 19 6 13Q5 5 13 5Q20 -1 27 5Q35 5 34 13Q39 19 32 24Z", "M10 15Q12 7 20 7T30 15Q20 10 10 15Z"),
+  (
+    "M8 24Q1 19 6 13Q5 5 13 5Q20 -1 27 5Q35 5 34 13Q39 19 32 24Z",
+    "M10 15Q12 7 20 7T30 15Q20 10 10 15Z",
+  ),
   ("", "M4 15Q4 12 11 12L12 3H28L29 12Q36 12 36 15Z"),
 ]
 
@@ -45,7 +48,9 @@ pub view Face(looks: u16, mood: Mood) {
     for x in [15, 25] {
       <circle cx={x} cy="20" r="1.4" fill="#2d1620"/>
       <circle cx={x + (x - 20) / 2} cy="24" r="2" fill="#f0526044"/>
-      if @features.has_glasses { <circle cx={x} cy="20" r="4" fill="#ffffff30" stroke="#2d1620" stroke-width="0.8"/> }
+      if @features.has_glasses {
+        <circle cx={x} cy="20" r="4" fill="#ffffff30" stroke="#2d1620" stroke-width="0.8"/>
+      }
     }
     <path d={mouth_of(mood)} fill="#6b1f2a" stroke="#6b1f2a" stroke-linejoin="round"/>
   </svg>

@@ -45,7 +45,10 @@ view MarketOffer() {
   }
 
   <form class="market" on.submit={submit()}>
-    <p>"Sell all that you can in four minutes. " <small class="best">{words.best_takings(saved.best)}</small></p>
+    <p>
+      "Sell all that you can in four minutes. "
+      <small class="best">{words.best_takings(saved.best)}</small>
+    </p>
     <input
       aria-label="Day number"
       aria-invalid={@is_refused}

@@ -12,6 +12,9 @@ import ./words
 const last_moments = 10 * ticks_a_second
 
 pub view Stall(day: Day) {
+  // A phone only has room for one customer's wishes.
+  var chosen = Line.first
+
   <section class="stall light" aria-label="The market stall">
     <header>
       <h2>"Day {day.number} " <small>{kitchen.job.flavor().label}</small></h2>
@@ -25,7 +28,9 @@ pub view Stall(day: Day) {
       </b>
       <Till day={day}/>
     </header>
-    for line in Line.all { <Front day={day} line={line}/> }
+    for line in Line.all {
+      <Front day={day} line={line} is_chosen={line == @chosen} on.choose={@chosen = line}/>
+    }
     <footer>
       <small class="bonus" class.lost={kitchen.batch.worst_drop >= tiny_below}>
         "Drop only tiny ones for a tip"
@@ -49,15 +54,21 @@ view Till(day: Day) {
 }
 
 // The customer at the front of a line.
-view Front(day: Day, line: Line) {
+view Front(day: Day, line: Line, is_chosen: Bool, on.choose) {
   live turn = day.turn(line)
   live customer = day.customer(line)
   live would_buy = kitchen.buyers.has(line)
   live is_leaving = @turn.ticks_left <= last_moments
   live mood = if @would_buy { Mood.delighted } else if @is_leaving { :impatient } else { :hopeful }
 
-  <div class="customer">
+  <div class="customer" class.chosen={is_chosen}>
     <div class="counter">
+      <button
+        class="plain choose"
+        aria-label="Show the wishes of line {line.number()}"
+        aria-pressed={is_chosen}
+        on.click={on.choose()}
+      ></button>
       <span key={@turn.place} class="portrait"><Face looks={@customer.looks} mood={@mood}/></span>
       <h3><small>"{@customer.portion.label} "</small>{@customer.order.title}</h3>
       <span class="price"><Coins count={@customer.price()}/></span>

@@ -119,3 +119,10 @@ test "a face shows whether its customer is hopeful, about to leave or ready to b
   grow_first_taste(tab)
   expect tab.name_of(face) == "They look delighted"
 }
+
+test "a phone shows the wishes of the customer who was tapped" {
+  tab = open_market("7")
+  expect tab.texts(css(".wishes small")) == ["72 or more", "none"]
+  tab.click("Show the wishes of line 2")
+  expect tab.texts(css(".wishes small")) == ["3 or more", "3 or fewer"]
+}
