@@ -1,5 +1,8 @@
 import test_tabs { BoundingBox, BrowserTab, css, open_blank_tab, role, wait }
-import ./helpers { dip, dip_for, go_to_market, grow_first_taste, ledger, open_kitchen, stage }
+import ./helpers {
+  dip, dip_for, expect_in_view, is_inside, resize, go_to_market, grow_first_taste, ledger,
+  open_kitchen, stage,
+}
 
 with test_tabs
 
@@ -18,31 +21,6 @@ test "the order and the button are both in view, on a phone, a tablet and a smal
     box = tab.bounding_box(target)
     expect box.y >= 0.0 and box.y + box.height <= F64(height)
   }
-}
-
-fn is_inside(inner: BoundingBox, outer: BoundingBox) -> Bool {
-  outer.x - 0.5 <= inner.x
-    and inner.x + inner.width <= outer.x + outer.width + 0.5
-    and outer.y - 0.5 <= inner.y
-    and inner.y + inner.height <= outer.y + outer.height + 0.5
-}
-
-// Expects each of these to be wholly in the window, and not to be cut off by the part that it's in.
-fn expect_in_view(tab: BrowserTab, window: BoundingBox, part: Str, selectors: [Str]) {
-  frame = tab.bounding_box(css(part))
-  for selector in selectors {
-    boxes = tab.bounding_boxes(css("{part} {selector}"))
-    expect not boxes.is_empty()
-    for box in boxes {
-      expect box.height > 0.0 and is_inside(box, frame) and is_inside(box, window)
-    }
-  }
-}
-
-fn resize(tab: BrowserTab, width: Int, height: Int) -> BoundingBox {
-  tab.resize(width, height)
-  wait(0.4s)
-  BoundingBox { x: 0.0, y: 0.0, width: F64(width), height: F64(height) }
 }
 
 // The shorter ones are what's left under a browser's own bars.

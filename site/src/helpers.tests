@@ -1,4 +1,4 @@
-import test_tabs { BrowserTab, css, open_tab, wait }
+import test_tabs { BoundingBox, BrowserTab, css, open_tab, wait }
 
 pub const stage = css("canvas.stage")
 pub const dip = "Hold to dip"
@@ -89,4 +89,38 @@ pub fn sell_first_taste(tab: BrowserTab) {
   dip_for(tab, 5s)
   wait(6s)
   tab.press("1")
+}
+
+// Takes one swing of the stove: a dip through the cool spell, and a brief one in the warm.
+pub fn grow_and_rinse(tab: BrowserTab) {
+  wait(0.6s)
+  dip_for(tab, 6s)
+  wait(1.4s)
+  dip_for(tab, 1.2s)
+  wait(2.8s)
+}
+
+pub fn is_inside(inner: BoundingBox, outer: BoundingBox) -> Bool {
+  outer.x - 0.5 <= inner.x
+    and inner.x + inner.width <= outer.x + outer.width + 0.5
+    and outer.y - 0.5 <= inner.y
+    and inner.y + inner.height <= outer.y + outer.height + 0.5
+}
+
+// Expects each of these to be wholly in the window, and not to be cut off by the part that it's in.
+pub fn expect_in_view(tab: BrowserTab, window: BoundingBox, part: Str, selectors: [Str]) {
+  frame = tab.bounding_box(css(part))
+  for selector in selectors {
+    boxes = tab.bounding_boxes(css("{part} {selector}"))
+    expect not boxes.is_empty()
+    for box in boxes {
+      expect box.height > 0.0 and is_inside(box, frame) and is_inside(box, window)
+    }
+  }
+}
+
+pub fn resize(tab: BrowserTab, width: Int, height: Int) -> BoundingBox {
+  tab.resize(width, height)
+  wait(0.4s)
+  BoundingBox { x: 0.0, y: 0.0, width: F64(width), height: F64(height) }
 }

@@ -1,7 +1,7 @@
 import test_tabs { BrowserTab, css, role, wait }
 import ./helpers {
-  candy_at_bottom, choose, clocks, customers, dip_for, go_to_market, is_at_market, ledger,
-  litter_the_pot, open_kitchen, open_market, takings, shelved,
+  candy_at_bottom, choose, clocks, customers, dip_for, go_to_market, grow_and_rinse, is_at_market,
+  ledger, litter_the_pot, open_kitchen, open_market, takings, shelved,
 }
 
 with test_tabs
@@ -60,17 +60,6 @@ fn sellable(tab: BrowserTab) -> List<Int> {
   [1, 2, 3].filter(line => tab.is_enabled("Sell to line {line}"))
 }
 
-// Three cool spells, each followed by a rinse, make over 1,000 grains with few tiny crystals.
-fn grow_pebbles(tab: BrowserTab) {
-  for _ in 0..3 {
-    wait(0.6s)
-    dip_for(tab, 6s)
-    wait(1.4s)
-    dip_for(tab, 1.2s)
-    wait(2.8s)
-  }
-}
-
 test "a string that suits two customers is sold once, and is kept with its day and its coins" {
   set_time_limit(2m)
   tab = open_market("62")
@@ -78,7 +67,7 @@ test "a string that suits two customers is sold once, and is kept with its day a
   for key in ["1", "2", "3"] { tab.press(key) }
   expect sellable(tab).is_empty() and shelved(tab) == 0
 
-  grow_pebbles(tab)
+  for _ in 0..3 { grow_and_rinse(tab) }
   (grains, before) = (ledger(tab)[1], clocks(tab))
   expect sellable(tab) == [1, 2]
   for key in ["3", "ctrl+1", "2", "1"] { tab.press(key) }

@@ -1,6 +1,7 @@
 import test_tabs { BrowserTab, css, role, wait }
 import ./helpers {
-  clocks, customers, dip_for, is_at_market, ledger, open_market, sell_first_taste, shelved, takings,
+  clocks, customers, dip_for, expect_in_view, grow_and_rinse, leading_number, resize, is_at_market,
+  ledger, open_market, sell_first_taste, shelved, takings,
 }
 
 with test_tabs
@@ -68,4 +69,55 @@ test "a string that's behind an Undo at 0:00 comes back as free play" {
   tab.click("Undo")
   expect ledger(tab) == before and not is_at_market(tab) and shelved(tab) == 0
   expect tab.texts(css(".ticket h2")) == ["Honey special"]
+}
+
+// Adds anyone who has stepped up to their line's list. A new customer has more time than the last.
+fn note_customers(tab: BrowserTab, edit lines: List<List<Text>>, edit times: List<Text>) {
+  (names, now) = (customers(tab), clocks(tab)[1..])
+  for i in 0..3 {
+    if now[i] > times[i] { lines[i].push(names[i]) }
+    times[i] = now[i]
+  }
+}
+
+// Returns each line's customers. The player either sells all that they can, or just presses once.
+fn play_day(tab: BrowserTab, sells: Bool) -> List<List<Text>> {
+  var lines = List.filled(3, List<Text>()), times: List<Text> = ["", "", ""]
+  tab.press("space")
+  for _ in 0..19 {
+    if sells { grow_and_rinse(tab) } else { wait(12s) }
+    note_customers(tab, edit lines, edit times)
+    if sells {
+      for key in ["3", "2"] { tab.press(key) }
+      note_customers(tab, edit lines, edit times)
+    }
+  }
+
+  lines
+}
+
+test "a day brings the same customers however it's played, and its sales add up to a medal" {
+  set_time_limit(5m)
+  tab = open_market("42")
+  busy = play_day(tab, true)
+  earned = takings(tab)
+  expect_in_view(tab, resize(tab, 320, 540), ".stall", [".clock", ".till"])
+  wait(12s)
+  coins = tab.texts(css(".summary li .coins")).map(text => leading_number(text))
+  expect coins.sum() == earned and tab.count(css(".jar .sold")) == coins.size
+  expect 250 <= earned < 400 and tab.texts(css(".medal")) == ["Bronze medal"]
+  expect tab.has_text(css(".summary"), "Best takings: {earned} coins, on day 42.")
+  for (width, height) in [(568, 320), (1280, 800), (320, 540)] {
+    expect_in_view(tab, resize(tab, width, height), "dialog", [
+      "h2", ".total", ".verdict p", "button",
+    ])
+  }
+
+  tab.click("Same day again")
+  idle = play_day(tab, false)
+  expect tab.texts(css(".stall h2"))[0].starts_with("Day 42") and takings(tab) == 0
+  for i in 0..3 {
+    both = min(busy[i].size, idle[i].size)
+    expect both >= 2 and busy[i][..both] == idle[i][..both]
+  }
 }
