@@ -31,4 +31,5 @@ footer { display: flex; flex-wrap: wrap; gap: 0.5rem }
 @media (max-height: 30rem) and (min-width: 34rem) and (min-aspect-ratio: 4/3) {
   .summary { grid-template: auto minmax(0, 1fr) auto / minmax(0, 3fr) minmax(0, 2fr); gap: 0.4rem 1rem; width: min(36rem, 94vw); max-height: 96dvh; padding-block: 0.5rem 0.7rem }
   header, footer { grid-column: 1 / -1 }
+  footer { justify-content: start }
 }

@@ -37,12 +37,10 @@ pub view Summary(day: Day) {
 }
 
 view SaleRow(sale: Sale) {
-  live tip = sale.coins - sale.customer.price()
-
   <li>
     <span>
       "{sale.customer.portion.label} {sale.customer.order.title} "
-      if @tip > 0 { <small>"with a tip of {@tip} "</small> }
+      if sale.coins > sale.customer.price() { <small>"with tip "</small> }
     </span>
     <Coins count={sale.coins}/>
   </li>

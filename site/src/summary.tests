@@ -22,7 +22,7 @@ test "at 0:00 the candy is shelved unsold, and a summary shows the day and offer
   wait(1s)
   expect summary(tab) == [
     "Day 62 has closed",
-    "Full First Taste with a tip of 3 18",
+    "Full First Taste with tip 18",
     "Takings 18",
     "No medal",
     "Bronze is from 250 coins.",
@@ -111,6 +111,10 @@ test "a day brings the same customers however it's played, and its sales add up 
     expect_in_view(tab, resize(tab, width, height), "dialog", [
       "h2", ".total", ".verdict p", "button",
     ])
+
+    // A thumb that's still tapping the dip button doesn't land on one of these.
+    thumb = tab.bounding_box(css(".dip"))
+    expect not tab.bounding_boxes(css("dialog button")).any(button => button.overlaps(thumb))
   }
 
   tab.click("Same day again")
