@@ -1,7 +1,8 @@
+import random
 import test_tabs { BrowserTab, css, role, wait }
 import ./helpers {
-  candy_at_bottom, choose, clocks, customers, dip_for, go_to_market, grow_and_rinse, is_at_market,
-  ledger, litter_the_pot, open_kitchen, open_market, takings, shelved,
+  candy_at_bottom, choose, clocks, customers, dip, dip_for, go_to_market, grow_and_rinse,
+  is_at_market, ledger, litter_the_pot, open_kitchen, open_market, takings, shelved,
 }
 
 with test_tabs
@@ -131,4 +132,49 @@ test "a string that's had back by an Undo can be sold, after another has been" {
   expect takings(tab) == 10 and sellable(tab) == [1]
   tab.press("1")
   expect takings(tab) == 20 and shelved(tab) == 2 and not tab.is_visible("Undo")
+}
+
+test "one finger can sell, and choose a customer, while another holds the string down" {
+  set_time_limit(2m)
+  tab = open_market("32")
+  dip_for(tab, 6.5s)
+  wait(6.5s)
+  tab.finger_down(dip, 20.0, 20.0)
+  wait(4s)
+  tab.finger_down("Sell to line 1", 10.0, 10.0, finger: 2)
+  tab.finger_up(finger: 2)
+  wait(0.4s)
+  expect takings(tab) == 10 and shelved(tab) == 1
+  tab.finger_down("Show the wishes of line 3", 10.0, 10.0, finger: 2)
+  tab.finger_up(finger: 2)
+  expect tab.texts(css(".chosen h3")) == ["Full Solitaire"]
+}
+
+type Move = dip | start_over | new_day | take_order | undo_oldest | undo_newest
+
+test "in and out of the market, a dipped string is on the stove, on the shelf or behind an Undo" {
+  set_time_limit(5m)
+  tab = open_kitchen()
+  go_to_market(tab, "42")
+  var rng = random.new(each(1..5)), strings = 0, is_bare = true
+
+  // Even if they were all dips, these would take less time than an Undo stays up.
+  for _ in 0..24 {
+    move = if rng.chance(0.3) { Move.dip } else { Move.all[rng.below(Move.all.size)] }
+    match move {
+      :dip => dip_for(tab, 0.4s)
+      :start_over => tab.click(role(:button, "Start over"))
+      :new_day => go_to_market(tab, "42")
+      :take_order => choose(tab, "Boulders")
+      :undo_oldest | :undo_newest => {
+        if tab.count("Undo") == 0 { continue }
+        toast = if move == :undo_oldest { ".toast:last-child" } else { ".toast:first-child" }
+        tab.press_in(css("{toast} button", text: "Undo"), "enter")
+      }
+    }
+
+    if move == :dip and is_bare { strings += 1 }
+    is_bare = move is :start_over | :new_day | :take_order
+    expect (if is_bare { 0 } else { 1 }) + shelved(tab) + tab.count("Undo") == strings
+  }
 }

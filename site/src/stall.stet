@@ -53,7 +53,8 @@ view Till(day: Day) {
   </div>
 }
 
-// The customer at the front of a line.
+// The customer at the front of a line. A tap makes no click while another finger is holding the
+// string down, so its buttons also act when a finger lifts.
 view Front(day: Day, line: Line, is_chosen: Bool, on.choose) {
   live turn = day.turn(line)
   live customer = day.customer(line)
@@ -68,6 +69,7 @@ view Front(day: Day, line: Line, is_chosen: Bool, on.choose) {
         aria-label="Show the wishes of line {line.number()}"
         aria-pressed={is_chosen}
         on.click={on.choose()}
+        on.pointerup={if event.touch { on.choose() }}
       ></button>
       <span key={@turn.place} class="portrait"><Face looks={@customer.looks} mood={@mood}/></span>
       <h3><small>"{@customer.portion.label} "</small>{@customer.order.title}</h3>
@@ -81,6 +83,7 @@ view Front(day: Day, line: Line, is_chosen: Bool, on.choose) {
         aria-keyshortcuts="{line.number()}"
         disabled={not @would_buy}
         on.click={kitchen.sell(line)}
+        on.pointerup={if event.touch { kitchen.sell(line) }}
       >
         "Sell" <kbd>{line.number()}</kbd>
       </button>
