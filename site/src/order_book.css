@@ -1,8 +1,10 @@
 .book { width: min(40rem, 94vw); max-width: none }
 
-header { display: flex; align-items: center; justify-content: space-between }
-h2 { margin: 0; font-size: 1.7rem }
-h2 small { margin-left: 0.3rem; font: 0.9rem var(--font-sans); letter-spacing: 0; color: var(--gold) }
+/* Where it's narrow, the stars go under the title, and Close stays in the corner. */
+header { display: flex; flex-wrap: nowrap; align-items: start; justify-content: space-between }
+header button { flex: none }
+h2 { display: flex; flex-wrap: wrap; align-items: baseline; column-gap: 0.7rem; margin: 0; font-size: 1.7rem }
+h2 small { font: 0.9rem var(--font-sans); letter-spacing: 0; color: var(--gold) }
 h3 { font: 0.9rem var(--font-sans); color: var(--faint) }
 
 .market { display: flex; flex-flow: row wrap; align-items: center; gap: 0.5rem; max-width: none; margin: 0.6rem 0; padding: 0.6rem 0.8rem; border-radius: 12px; background: #ffcb611c }

@@ -1,5 +1,7 @@
 import test_tabs { BrowserTab, css, open_blank_tab, role, wait }
-import ./helpers { choose, dip_for, grow_first_taste, ledger, open_kitchen, shelved }
+import ./helpers {
+  choose, dip_for, grow_first_taste, is_inside, ledger, open_kitchen, resize, shelved,
+}
 
 with test_tabs
 
@@ -174,4 +176,23 @@ test "a Space that's still held when the order book is opened doesn't close it" 
   tab.key_repeat("space")
   tab.key_up("space")
   expect tab.count(role(:dialog)) == 1
+}
+
+test "Close is at the top right of the order book, even on the narrowest phone" {
+  set_time_limit(2m)
+  tab = open_blank_tab()
+  if each(false, true) { tab.add_touch_screen() }
+  tab.visit("/")
+  tab.set_frame_rate(5)
+  tab.click("Orders")
+  for width in [320, 340, 390, 960] {
+    _ = resize(tab, width, 540)
+    (header, title) = (tab.bounding_box(css("dialog header")), tab.bounding_box(css("dialog h2")))
+    close = tab.bounding_box("Close")
+    expect close.x >= title.x + title.width and is_inside(close, tab.bounding_box(css("dialog")))
+
+    // Stet's look sets it a little way into the dialog's padding.
+    expect close.y <= header.y and close.x + close.width >= header.x + header.width
+    expect not tab.overflows_horizontally(css("dialog"))
+  }
 }
