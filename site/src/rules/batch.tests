@@ -259,3 +259,16 @@ test "a new string gets what the syrup has, even with nearly all of the sugar at
   sugar = Batch(1, fallen: fallen).restrung(2).sugar
   expect sugar.fallen == fallen and sugar.dissolved + sugar.on_string() == 6000 - fallen
 }
+
+// The figures were recorded before there was a Snap. The game grows, melts and drops crystals.
+test "a game with no snap plays as it always has" {
+  var batch = Batch(5), trail = 0
+  for tick in 0..800 {
+    _ = batch.tick(tick < 130 or 260 < tick < 440 or 500 < tick < 620 or tick > 740)
+    sites = batch.crystals.sum(crystal => crystal.id * crystal.sites.sum(site => Int(site)))
+    trail = (31 * trail + sites + batch.sugar.fallen) % 1_000_003
+  }
+
+  expect (batch.sugar.on_string(), batch.sugar.fallen, batch.worst_drop, trail)
+    == (1258, 20, 48, 400585)
+}
