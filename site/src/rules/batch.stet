@@ -1,6 +1,6 @@
 // One string's time over the pot, which moves on a tick at a time.
 import random { Rng }
-import ./changes { has_come_loose, is_growth, is_melting }
+import ./changes { has_come_loose, is_first_to_snap, is_growth, is_melting, is_snapped_off }
 import ./crystal { Crystal, crystals_in, is_census }
 import ./gem { Gem }
 import ./grid { Site, row_of, rows, site_at, site_count, string_left }
@@ -232,5 +232,43 @@ fn Batch.melt(edit self) -> List<Crystal> {
   fallen = crystals_in(@sugar.melt(sites))
   @crystals = crystals_in(@sugar.grains)
   for piece in fallen { @worst_drop = max(@worst_drop, piece.size()) }
+  fallen
+}
+
+pub fn Batch.can_snap(self) -> Bool {
+  claim result == (@age > 0 and not @is_dipped() and @sugar.on_string() > 0)
+
+  @age > 0 and not @is_dipped() and not @crystals.is_empty()
+}
+
+// Breaks off the biggest crystal. Returns what fell, which is that and whatever only it held on.
+pub fn Batch.snap(edit self) -> List<Crystal> {
+  claim result.is_empty() == not (old self).can_snap()
+  claim if result.is_empty() { identical(self, old self) }
+
+  // It takes the biggest crystal, or the oldest of several, and that counts as dropped.
+  claim if not result.is_empty() {
+    any crystal in old @crystals {
+      is_first_to_snap(crystal, old @crystals)
+        and is_snapped_off(crystal, (old @sugar).grains, @sugar.grains)
+        and @worst_drop == max(old @worst_drop, crystal.size())
+    }
+  }
+
+  // All that leaves the string is reported, and goes to the bottom.
+  claim @sugar.fallen == (old @sugar).fallen + result.sum(piece => piece.size())
+  claim @sugar.dissolved == (old @sugar).dissolved
+
+  // It takes no time, and doesn't change the luck to come.
+  claim (@clock, @age, @depth, @soak) == old (@clock, @age, @depth, @soak)
+  claim identical(@rng, old @rng)
+
+  if not @can_snap() { return [] }
+  biggest = @crystals.min_by(crystal => (-crystal.size(), crystal.id)) else panic("a bare string")
+
+  // Nothing that falls with it can be bigger.
+  @worst_drop = max(@worst_drop, biggest.size())
+  fallen = crystals_in(@sugar.break_off(biggest.sites))
+  @crystals = crystals_in(@sugar.grains)
   fallen
 }

@@ -1,5 +1,10 @@
+import ./customer { Customer }
+import ./day { Day }
 import ./grid { column_of, row_of }
+import ./order { Order }
+import ./stick { Stick }
 import ./sugar { Grains }
+import ./texture { Texture, texture_of }
 
 fn wait_until(edit batch: Batch, is_ready: fn(F64, F64) -> Bool) {
   while not is_ready(batch.temperature(), batch.balance()) { _ = batch.tick(false) }
@@ -271,4 +276,146 @@ test "a game with no snap plays as it always has" {
 
   expect (batch.sugar.on_string(), batch.sugar.fallen, batch.worst_drop, trail)
     == (1258, 20, 48, 400585)
+}
+
+// A lifted string over cool syrup, 20 seconds after its first press. Its crystals, oldest first,
+// have just these sites, each of which has to touch an earlier one or the string.
+pub fn string_with(crystals: [List<Site>]) -> Batch {
+  var sugar = Sugar(), habits = List<Habit>(), rng = random.new(1)
+  for id, sites in crystals {
+    expect sugar.seed(sites[0], 0)
+    habits.push(Habit.random(sites[0], edit rng))
+    for site in sites[1..] { sugar.grow([Bud { site, crystal: id }], 0) }
+  }
+
+  batch = Batch { sugar, crystals: crystals_in(sugar.grains), clock: 30, age: 400, habits, rng }
+  expect sizes(batch.crystals) == crystals.map(sites => sites.size) and batch.zone() == :cool
+  batch
+}
+
+// A crystal that stands on ten rows of the string's right side, from this one down.
+pub fn block(row: Int, grains: Int) -> List<Site> {
+  List.filled_by(grains, i => site_at(33 + i / 10, row + i % 10))
+}
+
+// Crystals of one grain, on both sides of the string from its top.
+fn specks(count: Int) -> List<List<Site>> {
+  List.filled_by(count, i => [site_at(30 + 3 * (i % 2), i / 2)])
+}
+
+fn sizes(crystals: [Crystal]) -> List<Int> { crystals.map(crystal => crystal.size()) }
+
+fn ledger(batch: Batch) -> (Int, Int, Int) {
+  (batch.sugar.dissolved, batch.sugar.on_string(), batch.sugar.fallen)
+}
+
+test "each snap takes the biggest crystal to the bottom, until the string is bare" {
+  var batch = string_with([block(5, 150), block(30, 200), block(55, 12)])
+  expect ledger(batch) == (5638, 362, 0)
+  expect sizes(batch.snap()) == [200]
+  expect ledger(batch) == (5638, 162, 200) and texture_of(batch.crystals).large == 1
+  expect sizes(batch.snap()) == [150]
+  expect ledger(batch) == (5638, 12, 350)
+  expect sizes(batch.snap()) == [12]
+  expect batch.worst_drop == 200 and (batch.clock, batch.age) == (30, 400)
+
+  bare = copy batch.sugar
+  expect not batch.can_snap() and batch.snap().is_empty() and batch.sugar == bare
+}
+
+test "a snapped crystal lies at the bottom until the syrup is warm" {
+  var batch = string_with([block(30, 200)])
+  _ = batch.snap()
+  while batch.zone() != :warm {
+    expect batch.sugar.fallen == 200
+    _ = batch.tick(false)
+  }
+
+  for _ in 0..480 { _ = batch.tick(false) }
+  expect ledger(batch) == (6000, 0, 0)
+}
+
+test "a snap saves a Hoarfrost, for two stars" {
+  var batch = string_with(specks(95) + [block(72, 125)])
+  expect Stick.of(batch, :hoarfrost, :mint, Clock.now()).stars == 0
+  _ = batch.snap()
+  stick = Stick.of(batch, :hoarfrost, :mint, Clock.now())
+  expect (stick.stars, stick.seconds, stick.gems.size) == (2, 20, 95)
+}
+
+test "at the market a snap costs the tip, and its crystal stays in the pot for the next string" {
+  var day = Day(2, 0), batch = string_with(specks(60) + [block(72, 130)])
+  expect day.customer(:first) is Customer { order: :hoarfrost, portion: :small, .. }
+  expect not day.can_sell(:first, 0, texture_of(batch.crystals))
+  _ = batch.snap()
+  expect day.sell(:first, 0, texture_of(batch.crystals), batch.worst_drop)?.coins == 15
+  next = batch.restrung(2)
+  expect day.takings() == 15 and next.sugar.fallen == 130 and next.worst_drop == 0
+}
+
+test "of two that are as big the older is snapped, which costs a star unless it's tiny" {
+  (grains, stars) = each((19, 3), (20, 2))
+  (older, newer) = each((10, 50), (50, 10))
+  var batch = string_with([block(older, grains), block(newer, grains)])
+  expect batch.snap().map(piece => piece.id) == [0]
+  expect batch.crystals.map(crystal => crystal.id) == [1] and batch.worst_drop == grains
+  expect Order.first_taste.stars_for(Texture { grains: 1000 }, 0, batch.worst_drop) == stars
+}
+
+test "what hung on only by the snapped crystal falls with it, and the rest stays" {
+  frost = [site_at(36, 12), site_at(37, 12)]
+
+  // It's seeded on the big one, and reaches the string.
+  bridge = [site_at(34, 20), site_at(33, 20)]
+  var batch = string_with([block(10, 30), frost, bridge, [site_at(38, 12)]])
+  expect sizes(batch.snap()) == [30, 2, 1]
+  expect ledger(batch) == (5965, 2, 33) and batch.worst_drop == 30
+}
+
+test "a crystal that has been cut in two is measured and snapped as one" {
+  var batch = string_with([block(10, 10), block(40, 8)])
+  _ = batch.sugar.melt([site_at(33, 14)])
+  batch.crystals = crystals_in(batch.sugar.grains)
+  expect sizes(batch.snap()) == [9] and sizes(batch.crystals) == [8]
+}
+
+test "nothing is snapped before the first press, or while any of the string is in the syrup" {
+  var batch = Batch(1), could_snap = List<Bool>()
+  for is_held_down in [false, true, true, true, false, false, false] {
+    _ = batch.tick(is_held_down)
+    var tried = copy batch
+    could_snap.push(not tried.snap().is_empty())
+    expect (tried.sugar == batch.sugar) == not batch.can_snap()
+  }
+
+  expect could_snap == [false, true, false, false, false, true, true]
+}
+
+// The ticket's rule, worked out from the grains alone.
+fn model_snap(grains: Grains) -> (Int, Grains) {
+  var size = 0, biggest = 0
+  for id in 0..=(grains.filter_map(grain => grain).max() else 0) {
+    count = grains.count(grain => grain == id)
+    if count > size { (size, biggest) = (count, id) }
+  }
+
+  (size, grains.map(grain => if grain == biggest { none } else { grain }))
+}
+
+test "on real candy, snap after snap does what a plain model does" {
+  set_time_limit(2m)
+  var batch = crowded_batch(each(1..4)), snaps = 0
+  if each(false, true) { hold(edit batch, 45) }  // This leaves some crystals barely attached.
+  while batch.is_dipped() { _ = batch.tick(false) }
+  while batch.sugar.on_string() > 0 {
+    (size, rest) = model_snap(batch.sugar.grains)
+    (dissolved, worst_drop) = (batch.sugar.dissolved, batch.worst_drop)
+    fallen = batch.snap()
+    expect batch.crystals.all(crystal => crystal.sites.all(site => rest[site] == crystal.id))
+    expect batch.sugar.on_string() == held_count(rest) and batch.sugar.dissolved == dissolved
+    expect sizes(fallen).max() == size and batch.worst_drop == max(worst_drop, size)
+    snaps += 1
+  }
+
+  expect snaps >= 2
 }

@@ -1,8 +1,8 @@
-// What one tick may do to the grains on the string. `Batch.tick` is proved against these, and none
-// of them is compiled.
+// What a tick or a snap may do to the grains on the string. `Batch.tick` and `Batch.snap` are
+// proved against these, and none of them is compiled.
 import ./crystal { Crystal, has_grain }
 import ./grid { Site, is_string, row_of, touches }
-import ./sugar { Bud, CrystalId, Grains, can_seed, is_on_exposed_face }
+import ./sugar { Bud, CrystalId, Grains, can_seed, is_held, is_on_exposed_face, without }
 
 // Every grain stays. A new one is on an exposed face of its own crystal, or else it's the seed of
 // the next crystal.
@@ -35,5 +35,25 @@ pub spec fn has_come_loose(piece: Crystal, before: Grains, after: Grains) -> Boo
     before[site] == piece.id and after[site] is none and every beside: Site {
       if touches(site, beside) { not is_string(beside) and after[beside] is none }
     }
+  }
+}
+
+// No crystal is bigger than this one, and none that's as big is older.
+pub spec fn is_first_to_snap(crystal: Crystal, crystals: [Crystal]) -> Bool {
+  every other in crystals {
+    other.size() < crystal.size() or (other.size() == crystal.size() and other.id >= crystal.id)
+  }
+}
+
+// None of the crystal is left. Each other grain stays if the string still holds it without that
+// crystal, and is gone if it doesn't.
+pub spec fn is_snapped_off(crystal: Crystal, before: Grains, after: Grains) -> Bool {
+  every site: Site {
+    after[site]
+      == if before[site] != crystal.id and is_held(without(before, crystal.sites), site) {
+        before[site]
+      } else {
+        none
+      }
   }
 }

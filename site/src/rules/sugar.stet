@@ -1,5 +1,5 @@
 // Where every grain of sugar is. The game's three rules are claims here, and no other module can
-// move a grain: the rest of the game only suggests where one should grow or melt.
+// move a grain: the rest of the game only suggests where one should grow, melt or break off.
 import ./grid { Site, is_edge, is_string, neighbors, row_of, site_count, touches }
 import ./maze { Maze, flood, is_reachable }
 
@@ -197,6 +197,36 @@ pub fn Sugar.melt(edit self, sites: [Site]) -> Grains {
   loose
 }
 
+// Breaks off the grains at these sites, and drops them with whatever that cuts off from the string.
+// Returns the grains that fell, at the sites that they fell from.
+pub fn Sugar.break_off(edit self, sites: [Site]) -> Grains {
+  spec left = without(old @grains, sites)
+
+  // Any other grain falls exactly when it has lost its last connection to the string.
+  claim every site: Site {
+    @grains[site] == if is_held(left, site) { left[site] } else { none }
+  }
+
+  claim every site: Site {
+    result[site] == if @grains[site] is none { (old @grains)[site] } else { none }
+  }
+
+  // It's all at the bottom, and none of it has melted.
+  claim @fallen == old @fallen + grain_count(result) and @dissolved == old @dissolved
+  claim @seeded == old @seeded
+
+  var remaining: Grains = without(@grains, sites)
+  _ = remove_loose(edit remaining)
+  var broken = @grains
+  for site, grain in remaining {
+    if grain is not none { broken[site] = none }
+  }
+
+  @grains = remaining
+  @fallen += grain_count(broken)
+  broken
+}
+
 // Melts up to this many grains off the bottom of the pot.
 pub fn Sugar.reclaim(edit self, most: Size) {
   claim @fallen == max(old @fallen - most, 0)
@@ -207,7 +237,7 @@ pub fn Sugar.reclaim(edit self, most: Size) {
   @dissolved += amount
 }
 
-fn without(grains: Grains, sites: [Site]) -> Grains {
+pub fn without(grains: Grains, sites: [Site]) -> Grains {
   claim every site: Site {
     result[site] == if sites.has(site) { none } else { grains[site] }
   }
