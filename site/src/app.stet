@@ -20,16 +20,24 @@ with Speaker = BrowserSpeaker {}
 
 claim never uses Speaker.play except [sound.play]
 
-live sell_keys =
-  Line.all.map(line => shortcuts.Command { id: line, label: "Sell", keys: "{line.number()}" })
+type Shortcut = snap | sell(Line)
+
+live sell_keys = Line.all.map(line => {
+  shortcuts.Command { id: Shortcut.sell(line), label: "Sell", keys: "{line.number()}" }
+})
+
+live commands = [shortcuts.Command { id: Shortcut.snap, label: "Snap", keys: "x" }]
+  + if kitchen.day is none { [] } else { @sell_keys }
 
 var listener = shortcuts.Listener()
 
 // Space dips wherever the focus is, so that it still works after a click on some other button.
 // Enter presses those.
 fn press_key(event: KeyEvent) {
-  if kitchen.day is not none and @listener.press(event, @sell_keys) is some(line) {
-    kitchen.sell(line)
+  match @listener.press(event, @commands) {
+    some(:snap) => if not event.repeat { kitchen.snap() }
+    some(:sell(line)) => kitchen.sell(line)
+    none => {}
   }
 
   if event.key != " " { return }

@@ -1,6 +1,6 @@
 import test_tabs { BoundingBox, BrowserTab, css, open_blank_tab, role, wait }
 import ./helpers {
-  dip, dip_for, expect_in_view, is_inside, resize, go_to_market, grow_first_taste, ledger,
+  choose, dip, dip_for, expect_in_view, is_inside, resize, go_to_market, grow_first_taste, ledger,
   open_kitchen, stage,
 }
 
@@ -84,6 +84,44 @@ test "in any window from 320 by 540, all that's needed to fill an order is in vi
   }
 }
 
+// A snap has no Undo, so a thumb that's a little off the dip button mustn't land on it.
+fn expect_snap_in_view(tab: BrowserTab, window: BoundingBox, part: Str) {
+  expect_in_view(tab, window, part, [".snap"])
+  (snap, button) = (tab.bounding_box("Snap"), tab.bounding_box(dip))
+  reach = BoundingBox {
+    x: button.x - 80.0,
+    y: button.y - 80.0,
+    width: button.width + 160.0,
+    height: button.height + 160.0,
+  }
+
+  expect not snap.overlaps(reach) and snap.width >= 36.0 and snap.height >= 26.0
+  expect not tab.bounding_boxes(css(".toast")).any(toast => toast.overlaps(snap))
+}
+
+// These are the smallest of each layout, where the buttons have the least room.
+const tight_windows = [
+  (320, 540), (545, 540), (577, 577), (720, 540), (832, 577), (833, 577), (833, 737), (960, 577),
+  (568, 320), (568, 340), (568, 360), (568, 426), (620, 320), (642, 481), (667, 331), (1024, 481),
+]
+
+test "Snap is in view on every kind of ticket, and clear of the dip button and of an Undo" {
+  set_time_limit(3m)
+  tab = open_blank_tab()
+  if each(false, true) { tab.add_touch_screen() }
+  tab.visit("/")
+  tab.set_frame_rate(5)
+  tab.resize(320, 540)
+  dip_for(tab, 0.6s)
+  choose(tab, each("Hoarfrost", "Chandelier", "Lime"))
+  for (width, height) in tight_windows {
+    window = resize(tab, width, height)
+    expect_snap_in_view(tab, window, ".ticket")
+    expect_in_view(tab, window, ".ticket", ["button"])
+    expect not tab.overflows_horizontally(css(".ticket")) and tab.count("Undo") == 1
+  }
+}
+
 // This day has the longest names and the most wishes. Two Undos are up.
 fn open_busy_market(has_touch: Bool) -> BrowserTab {
   tab = open_blank_tab()
@@ -118,6 +156,7 @@ fn expect_market_in_view(tab: BrowserTab, width: Int, height: Int) {
     "footer button",
   ]
   expect_in_view(tab, window, ".stall", parts)
+  expect_snap_in_view(tab, window, ".stall")
   expect_in_view(tab, window, ".controls", [".forecast", ".dip"])
   expect tab.texts(css(".wishes li")).size == if is_phone { 3 } else { 7 }
   expect not tab.overflows_horizontally(css(".stall"))
@@ -143,7 +182,7 @@ test "on a phone on its side, all that's needed at the market is in view" {
   set_time_limit(2m)
   tab = open_busy_market(each(false, true))
   for (width, height) in sideways_phones[..]
-      + [(568, 426), (640, 480), (642, 481), (1024, 481), (1366, 640)] {
+      + [(568, 340), (568, 360), (568, 426), (640, 480), (642, 481), (1024, 481), (1366, 640)] {
     expect_market_in_view(tab, width, height)
   }
 }

@@ -124,3 +124,11 @@ pub fn resize(tab: BrowserTab, width: Int, height: Int) -> BoundingBox {
   wait(0.4s)
   BoundingBox { x: 0.0, y: 0.0, width: F64(width), height: F64(height) }
 }
+
+// Leaves a lifted string over cool syrup, with plenty of tiny crystals and just one large one.
+pub fn spoil_a_hoarfrost(tab: BrowserTab) {
+  dip_for(tab, 6.5s)
+  wait(6.5s)
+  dip_for(tab, 5s)
+  wait(0.8s)
+}

@@ -80,6 +80,17 @@ pub fn sell(line: Line) {
   _ = start_over()
 }
 
+pub live can_snap = not @is_paused and @batch.can_snap()
+
+pub fn snap() {
+  if not @can_snap { return }
+  (was_filled, earlier_buyers) = (@is_filled, copy @buyers)
+  fallen = @batch.snap()
+  @motion.follow(@batch, fallen)
+  sound.crack()
+  ring_if_newly_wanted(was_filled, earlier_buyers)
+}
+
 // Puts back a string that was taken off. That ends any day that it wasn't hung in.
 pub fn hang(work: Work) -> Work? {
   if @day is some(day) and not day.has_hung(work.string) { end_day() }
@@ -186,11 +197,15 @@ fn tick() {
 
   if @batch.is_dipped() and not was_dipped { sound.splash() }
   if @batch.is_slipping() and not was_slipping { sound.warn() }
-  if @is_filled and not was_filled { sound.bell() }
-  if @buyers.any(line => not earlier_buyers.has(line)) { sound.bell() }
+  ring_if_newly_wanted(was_filled, earlier_buyers)
   if @batch.sugar.seeded > seeded { sound.chime(seeded) }
   if @batch.crystals.size < crystals { sound.fizz() }
   for piece in fallen {
     if piece.size() >= tiny_below { sound.plunk(piece.size()) }
   }
+}
+
+fn ring_if_newly_wanted(was_filled: Bool, earlier_buyers: [Line]) {
+  if @is_filled and not was_filled { sound.bell() }
+  if @buyers.any(line => not earlier_buyers.has(line)) { sound.bell() }
 }

@@ -34,6 +34,13 @@ pub fn plunk(grains: Int) {
   play(120.0 + 1800.0 / F64(grains).sqrt(), 0.14, 0.35, bend: 0.5)
 }
 
+// A few clicks, too short to have a pitch.
+pub fn crack() {
+  for i, pitch in [3100.0, 1700.0, 2400.0] {
+    play(pitch, 0.13, 0.03, bend: 0.2, delay: 0.014 * F64(i))
+  }
+}
+
 pub fn warn() {
   for i in 0..2 { play(440.0, 0.08, 0.1, delay: 0.12 * F64(i)) }
 }

@@ -1,5 +1,5 @@
 import test_tabs { css, wait }
-import ./helpers { dip, dip_for, open_kitchen, open_market }
+import ./helpers { choose, dip, dip_for, open_kitchen, open_market, spoil_a_hoarfrost }
 
 // It wakes once it has refused this many times.
 shared type FakeSpeaker { refusals: Int = 0, asked: Int = 0 }
@@ -51,4 +51,20 @@ test "the till rings for a sale, and not for a key that sells nothing"
   expect Speaker.play.calls.size == heard and tab.count(css(".ringing")) == 0
   tab.press("1")
   expect Speaker.play.calls.size == heard + 3 and tab.count(css(".ringing")) == 1
+}
+
+test "a snap cracks, and rings the bell if it fills the order"
+    with test_tabs, Speaker = FakeSpeaker {} {
+  set_time_limit(2m)
+  tab = open_kitchen()
+  choose(tab, "Hoarfrost")
+  tab.press("x")
+  expect Speaker.play.calls.is_empty()
+  spoil_a_hoarfrost(tab)
+  heard = Speaker.play.calls.size
+  tab.press("x")
+  expect Speaker.play.calls[heard].args.tone.pitch == 3100.0
+  expect Speaker.play.calls.size == heard + 4
+  tab.press("x")
+  expect Speaker.play.calls.size == heard + 7
 }

@@ -60,9 +60,9 @@ h3 small { font-size: 0.75rem }
 .stall .wants :global(.wishes li) { min-height: var(--wish); padding: 0; border: 0 }
 .stall .wants :global(.wishes li b) { font-size: 1.1em }
 
-footer { display: flex; align-items: center; gap: 0.4rem; padding: 0.4rem 0; border-top: 1px dashed #35203a40 }
+footer { display: flex; flex-wrap: wrap; align-items: center; gap: 0.15rem 0.4rem; padding: 0.4rem 0; border-top: 1px dashed #35203a40 }
 footer :global(button), .sell:disabled { background: #35203a14 }
-.stall .bonus { flex: 1; color: #8a4f05 }
+.stall .bonus { flex: 99 1 5.2em; color: #8a4f05 }
 .stall .bonus.lost { color: var(--pencil); text-decoration: line-through }
 
 @keyframes ring { 15%, 55% { rotate: -7deg; scale: 1.12 } 35%, 75% { rotate: 6deg } }
@@ -91,7 +91,9 @@ footer :global(button), .sell:disabled { background: #35203a14 }
   h3 { font-size: 0.82rem; white-space: nowrap }
   h3 small { font-size: 0.68rem }
   .sell, footer :global(button) { width: auto; min-width: 2.2rem; height: var(--button); min-height: 0; padding: 0 0.45rem; font-size: 0.82rem }
-  footer :global(.wide-only) { display: none }
+  footer { column-gap: 0.2rem }
+  .stall footer :global(button) { flex-grow: 1; min-width: 1.9rem; padding-inline: 0.25rem }
+  footer :global(.wide-only), footer :global(kbd) { display: none }
   .wants { --wish: 1rem; font-size: 0.75rem }
   .stall .wants :global(.wishes li) { gap: 0.2rem; line-height: 1.05 }
   .stall .wants :global(.wishes small) { display: inline-block; font-size: 0.68rem }

@@ -35,9 +35,17 @@ canvas { flex: none; width: 5.4rem; height: 8.4rem; border-radius: 8px; backgrou
 .bonuses .lost { color: var(--pencil); text-decoration: line-through }
 
 footer { display: flex; flex-wrap: wrap; gap: 0.4rem }
-footer > :first-child { flex: 1 }
+
+/* This has a row to itself, so that Snap doesn't move when a snap changes its label. */
+footer > :first-child { flex: 1 1 100% }
 footer button { background: #35203a14 }
 footer .primary { border-color: #12733f; background: #12733f; color: #fff; font-weight: 700 }
+
+.job-buttons { display: flex; flex: 1 0 auto; gap: inherit }
+.snap { flex: 1 0 auto; gap: 0.3rem }
+.snap kbd { border-color: currentColor; border-radius: 4px; background: none; color: inherit; font-size: 0.65rem }
+
+@media (hover: none) { .snap kbd { display: none } }
 
 @media (max-height: 46rem) {
   .ticket { gap: 0.35rem; padding-top: 0.7rem }
@@ -55,8 +63,10 @@ footer .primary { border-color: #12733f; background: #12733f; color: #fff; font-
   .tip { order: 1; font-size: 0.8rem }
   .sizes { order: 2 }
   .tip :global(svg) { display: none }
-  footer > * { flex: 1 }
-  footer > :first-child { flex-basis: 100%; padding-inline: 0; font-size: 0.85rem }
+  footer { gap: 0.25rem }
+  footer button { padding-inline: 0.3rem; font-size: 0.85rem }
+  footer > :first-child { padding-inline: 0 }
+  .job-buttons > * { flex: 1 1 auto; width: auto; min-width: 0 }
 }
 
 @media (max-width: 36rem) {
@@ -64,6 +74,7 @@ footer .primary { border-color: #12733f; background: #12733f; color: #fff; font-
   blockquote { display: none }
   canvas { display: block; width: 100%; height: 6rem }
   .wishes li { font-size: 0.78rem }
+  .snap kbd { display: none }
 }
 
 @media (max-width: 36rem) and (max-height: 48rem) {
@@ -80,7 +91,7 @@ footer .primary { border-color: #12733f; background: #12733f; color: #fff; font-
 
 /* The same goes for a phone on its side. */
 @media (max-height: 36rem) and (min-width: 34rem) and (min-aspect-ratio: 4/3) {
-  .ticket { grid-area: 1 / 1 / 4; align-self: start; position: relative; gap: 0.3rem; max-height: 100%; padding: 0.4rem 0.6rem 0.9rem; overflow-y: auto; font-size: 0.85rem; scrollbar-width: thin }
+  .ticket { grid-area: 1 / 1 / 4; align-self: start; position: relative; gap: 0.3rem; max-height: 100%; padding: 0.4rem 0.6rem 0.9rem; overflow-y: auto; font-size: 0.85rem; scrollbar-width: thin; container-type: inline-size }
   header { display: flex }
   h2 { margin: 0; font-size: 1.2rem }
   canvas { display: block; width: 3.6rem; height: 5.6rem }
@@ -90,10 +101,17 @@ footer .primary { border-color: #12733f; background: #12733f; color: #fff; font-
   .bonuses { font-size: 0.72rem }
   .tip { order: 1; font-size: 0.78rem }
   .sizes { order: 2; font-size: 0.7rem }
-  footer { flex-wrap: nowrap }
-  footer > * { flex: none }
+  footer { flex-wrap: nowrap; gap: 0.25rem }
+  .job-buttons { flex: none }
+  .job-buttons > * { width: auto; min-width: 2.5rem; padding-inline: 0.3rem; font-size: 0.85rem }
   footer > :first-child { flex: 1; min-width: 0; padding-inline: 0; font-size: 0.85rem; line-height: 1; white-space: normal }
-  footer .wide-only { display: none }
+  footer .wide-only, .snap kbd { display: none }
+
+  /* Where the buttons don't fit in a row, they take two low ones. */
+  @container (max-width: 13rem) {
+    .ticket footer { flex-direction: column; gap: 0.15rem 0.25rem }
+    .ticket footer button { flex: auto; height: clamp(1.7rem, 16dvh - 1.6rem, 2.6rem); min-height: 0; padding-block: 0 }
+  }
 }
 
 @media (max-height: 30rem) and (min-width: 34rem) and (min-aspect-ratio: 4/3) {

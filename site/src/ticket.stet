@@ -56,11 +56,28 @@ view Buttons() {
 }
 
 pub view JobButtons() {
-  <button class="icon" aria-label="Start over" data-tip="Start over" on.click={shop.start_over()}>
-    <Icon name={icons.rotate_ccw}/>
-  </button>
-  <button aria-label="Orders" on.click={shop.open(:order_book)}>
-    <Icon name={icons.book_open}/><span class="wide-only">"Orders"</span>
+  <div class="job-buttons">
+    <SnapButton/>
+    <button class="icon" aria-label="Start over" data-tip="Start over" on.click={shop.start_over()}>
+      <Icon name={icons.rotate_ccw}/>
+    </button>
+    <button aria-label="Orders" on.click={shop.open(:order_book)}>
+      <Icon name={icons.book_open}/><span class="wide-only">"Orders"</span>
+    </button>
+  </div>
+}
+
+view SnapButton() {
+  <button
+    class="snap"
+    aria-label="Snap"
+    aria-keyshortcuts="X"
+    data-tip="Break off the biggest crystal. It counts as dropped, so unless it’s tiny, it costs the “Drop only tiny ones” star, or the market’s tip."
+    data-tip-keys="X"
+    disabled={not kitchen.can_snap}
+    on.click={kitchen.snap()}
+  >
+    "Snap" <kbd>"X"</kbd>
   </button>
 }
 

@@ -1,5 +1,5 @@
 import test_tabs { css, role, wait }
-import ./helpers { dip_for, ledger, open_kitchen }
+import ./helpers { choose, dip_for, ledger, open_kitchen }
 
 with test_tabs
 
@@ -38,4 +38,19 @@ test "dropping a big crystal loses the other star" {
   expect tab.count(css(".lost")) == 0
   dip_for(tab, 5s)
   expect tab.texts(css(".lost")) == ["★ Drop only tiny ones"]
+}
+
+test "Snap's tooltip says what it costs, whether it's on or off, and Hoarfrost's tip mentions it" {
+  set_time_limit(2m)
+  tab = open_kitchen()
+  choose(tab, "Hoarfrost")
+  expect tab.has_text(css(".tip"), "Snap off a large crystal")
+  if each(false, true) { dip_for(tab, 0.4s) }
+  wait(1s)
+  tab.hover("Snap")
+  wait(1s)
+  expect tab.has_text(
+    role(:tooltip),
+    "unless it’s tiny, it costs the “Drop only tiny ones” star, or the market’s tip.",
+  )
 }

@@ -39,7 +39,7 @@ pub table thanks_for(order: Order) -> Str {
 
 pub table tip_for(order: Order) -> Str {
   :first_taste => "Dip while the syrup is cool or cold, and lift before it turns warm."
-  :hoarfrost   => "Cold syrup showers the string with seeds. Stay out of the warm."
+  :hoarfrost   => "Cold syrup showers the string with seeds. Stay out of the warm, and Snap off a large crystal."
   :pebbles     => "Grow it, then dip for about a second while the syrup is warm."
   :boulders    => "Frost smothers big crystals. Rinse it off in every warm spell."
   :teardrop    => "A short press dips only the tip. Keep them coming while it’s cool."
