@@ -58,8 +58,8 @@ pub fn clocks(tab: BrowserTab) -> List<Text> { tab.texts(css(".stall [role=timer
 pub fn customers(tab: BrowserTab) -> List<Text> { tab.texts(css(".customer h3")) }
 
 // How many points along the bottom of the pot show candy, which is paler than any syrup.
-pub fn candy_at_bottom(tab: BrowserTab) -> Int {
-  colors = List.filled_by(40, i => tab.color_at(stage, 540.0 + 5.0 * F64(i), 722.0))
+pub fn candy_at_bottom(tab: BrowserTab, left: F64 = 540.0) -> Int {
+  colors = List.filled_by(40, i => tab.color_at(stage, left + 5.0 * F64(i), 722.0))
   colors.count(color => color.r > 170 and color.g > 110)
 }
 

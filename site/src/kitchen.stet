@@ -86,7 +86,7 @@ pub fn snap() {
   if not @can_snap { return }
   (was_filled, earlier_buyers) = (@is_filled, copy @buyers)
   fallen = @batch.snap()
-  @motion.follow(@batch, fallen)
+  @motion.follow(@batch, fallen, is_snap: true)
   sound.crack()
   ring_if_newly_wanted(was_filled, earlier_buyers)
 }

@@ -1,5 +1,7 @@
 import test_tabs { BrowserTab, TestColor, wait }
-import ./helpers { candy_at_bottom, dip, dip_for, is_dipped, ledger, open_kitchen, stage }
+import ./helpers {
+  candy_at_bottom, dip, dip_for, is_dipped, ledger, open_kitchen, spoil_a_hoarfrost, stage,
+}
 
 with test_tabs
 
@@ -146,4 +148,14 @@ test "undoing a fresh start brings back the pieces at the bottom too" {
   wait(0.4s)
   expect ledger(tab)[2] > 100
   expect candy_at_bottom(tab) >= 5
+}
+
+test "a snapped crystal is drawn at the bottom of the pot" {
+  set_time_limit(2m)
+  tab = open_kitchen()
+  spoil_a_hoarfrost(tab)
+  tab.press("x")
+  expect candy_at_bottom(tab, left: 570.0) == 0  // This one drifts to the right.
+  wait(2.4s)
+  expect candy_at_bottom(tab, left: 570.0) >= 3
 }

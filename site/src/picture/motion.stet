@@ -34,10 +34,10 @@ pub fn Motion.new(batch: Batch, take heap: Heap = Heap()) -> Motion {
 
 pub fn Motion.gems(self) -> List<Gem> { @growths.map((_, growth) => growth.shown) }
 
-// Takes in what a tick did.
-pub fn Motion.follow(edit self, batch: Batch, fallen: [Crystal]) {
+// Takes in what a tick or a snap did.
+pub fn Motion.follow(edit self, batch: Batch, fallen: [Crystal], is_snap: Bool = false) {
   top = layout.string_top(@depth)
-  for piece in fallen { @heap.add(batch.gem_of(piece), top) }
+  for piece in fallen { @heap.add(batch.gem_of(piece), top, is_snap) }
   @heap.melt_to(batch.sugar.fallen)
 
   var growths = Map<CrystalId, Growth>()

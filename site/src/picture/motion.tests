@@ -1,3 +1,5 @@
+import ../rules/batch { block, string_with }
+
 test "the picture has the batch's crystals on the string, and its fallen sugar in the heap" {
   var batch = Batch(each(1, 2)), most_fallen = 0
   var motion = Motion(batch)
@@ -63,4 +65,22 @@ test "the surface is drawn just where the rules put it, as the string goes down 
     waterline_y = layout.string_top(motion.depth) + F64(batch.waterline()) * layout.site_size
     expect (waterline_y - layout.surface_y).abs() < 0.01
   }
+}
+
+test "a snapped crystal tumbles from its place into the pot, and lies at the bottom" {
+  var batch = string_with([block(5, 150), block(30, 200), block(55, 12)])
+  var motion = Motion(batch)
+  fallen = batch.snap()
+  motion.follow(batch, fallen, is_snap: true)
+  expect motion.gems().map(gem => gem.size) == [150, 12] and motion.puffs.is_empty()
+  expect motion.heap.shards.map(shard => shard.grains_left) == [200]
+  expect motion.heap.shards[0].position.y < layout.rim_y - 100.0
+
+  for _ in 0..14 { motion.advance(batch, tick_seconds) }
+  splashed = copy motion.heap.shards[0]
+  expect splashed.position.y > layout.surface_y and splashed.angle.abs() > 2.0
+
+  for _ in 0..40 { motion.advance(batch, tick_seconds) }
+  resting = motion.heap.shards[0].position
+  expect layout.floor_y - 40.0 < resting.y < layout.floor_y and resting.x.abs() < layout.pot_radius
 }
