@@ -1,6 +1,7 @@
 import test_tabs { BrowserTab, css, open_blank_tab, role, wait }
 import ./helpers {
-  choose, dip_for, grow_first_taste, is_inside, ledger, open_kitchen, resize, shelved,
+  choose, clocks, dip_for, go_to_market, grow_first_taste, is_at_market, is_dipped, is_inside,
+  ledger, open_kitchen, open_market, resize, sell_first_taste, shelved, takings,
 }
 
 with test_tabs
@@ -195,4 +196,61 @@ test "Close is at the top right of the order book, even on the narrowest phone" 
     expect close.y <= header.y and close.x + close.width >= header.x + header.width
     expect not tab.overflows_horizontally(css("dialog"))
   }
+}
+
+const question = css("dialog[role=alertdialog]")
+
+// Everything that a day has to lose.
+fn state_of_day(tab: BrowserTab) -> List<Text> {
+  tab.texts(css(".stall, .ledger dd, .zone, .shelf"))
+}
+
+test "the book asks before it ends a day, and Keep selling or Escape goes back to it as it was" {
+  set_time_limit(3m)
+  tab = open_market("62")
+  sell_first_taste(tab)
+  expect clocks(tab) == ["3:36", "0:55", "0:41", "1:11"] and takings(tab) == 18
+  before = state_of_day(tab)
+  for choice in ["Hoarfrost", "Lime", "Market day"] {
+    for is_by_key in [false, true] {
+      choose(tab, choice)
+      expect tab.has_text(question, "day 62") and tab.has_text(question, "18 coins")
+      expect tab.is_focused("Keep selling")
+      wait(10s)
+      if is_by_key { tab.press("escape") } else { tab.click("Keep selling") }
+      expect tab.count(css("dialog")) == 0 and state_of_day(tab) == before
+    }
+  }
+
+  dip_for(tab, 1.2s)
+  expect is_dipped(tab) and clocks(tab)[0] == "3:35"
+}
+
+test "End the day shelves its candy, keeps its takings and hangs the order over a clean pot" {
+  set_time_limit(2m)
+  tab = open_market("62")
+  sell_first_taste(tab)
+  dip_for(tab, 3s)
+  choose(tab, "Hoarfrost")
+  tab.click("End the day")
+  expect tab.count(css("dialog")) == 0 and job(tab) == "Hoarfrost"
+  expect ledger(tab)[1] < 150 and ledger(tab)[2] == 0
+  expect shelved(tab) == 2 and tab.count(css(".jar .sold")) == 1
+  tab.click("Orders")
+  expect tab.texts(css(".best")) == ["Best takings: 18 coins, on day 62."]
+}
+
+test "a second tap on Orders, on a phone, doesn't end the day" {
+  set_time_limit(2m)
+  tab = open_kitchen()
+  tab.resize(390, 664)
+  go_to_market(tab, "62")
+  dip_for(tab, 1s)
+  orders = tab.bounding_box("Orders")
+  tab.tap("Orders")
+  wait(0.6s)
+  book = tab.bounding_box(css(".book"))
+  tab.finger_down(css(".book"), orders.x + 20.0 - book.x, orders.y + 15.0 - book.y)
+  tab.finger_up()
+  expect is_at_market(tab) and tab.is_visible("Keep selling")
 }
