@@ -1,3 +1,4 @@
+import widgets/dialog
 import widgets/shortcuts
 import widgets/toasts
 import widgets/tooltips
@@ -19,6 +20,24 @@ import ./toggles { Toggles }
 with Speaker = BrowserSpeaker {}
 
 claim never uses Speaker.play except [sound.play]
+
+// No choice of a job or of a day ends a day that has started, unless the player says so.
+spec fn may_end_day() -> Bool {
+  kitchen.day_under_way returned none or dialog.confirm returned true
+}
+
+claim before shop.take_on(_) { may_end_day() }
+claim before shop.go_to_market(_) { may_end_day() }
+
+// The rest of these are Start over, the ticket's button, an Undo and 0:00, and none is in the book.
+claim never uses kitchen.end_day except [
+  shop.take_on,
+  shop.go_to_market,
+  kitchen.start_over,
+  shop.shelve,
+  shop.offer_undo,
+  shop.close_market,
+]
 
 type Shortcut = snap | sell(Line)
 
@@ -75,9 +94,9 @@ view Page() {
 }
 
 view OpenDialog() {
-  dialog = shop.dialog else return
+  shown = shop.dialog else return
 
-  match dialog {
+  match shown {
     :order_book => <OrderBook/>
     :summary(day) => <Summary day={day}/>
     :served(stick) => <Showcase stick={stick}>

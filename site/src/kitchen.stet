@@ -24,6 +24,11 @@ var newest_string: StringId = 0
 pub var day: Day? = none
 pub live is_closing_time = @day?.is_over() else false
 
+// The day, once it has had its first press.
+pub fn day_under_way() -> Day? {
+  if @day is some(day) and day.has_started { day } else { none }
+}
+
 pub live texture = texture_of(@batch.crystals)
 pub live is_filled = @job.as_order()?.is_filled_by(@texture) else false
 

@@ -254,3 +254,29 @@ test "a second tap on Orders, on a phone, doesn't end the day" {
   tab.finger_up()
   expect is_at_market(tab) and tab.is_visible("Keep selling")
 }
+
+test "no button in the book ends a day by itself, from the day's first press on" {
+  set_time_limit(3m)
+  tab = open_market("7")
+  match each("tap", "dip", "new string") {
+    "tap" => tab.press("space")
+    "dip" => dip_for(tab, 1s)
+    else => {
+      dip_for(tab, 1s)
+      tab.click("Start over")
+      tab.click("Dismiss")
+    }
+  }
+
+  before = state_of_day(tab)
+  buttons = ["header button", ".market button"]
+    + List.filled_by(8, i => "li:nth-child({i + 1}) button")
+    + List.filled_by(8, i => ".flavors button:nth-child({i + 1})")
+  for button in buttons {
+    tab.click("Orders")
+    expect tab.count(css(".book button")) == buttons.size
+    tab.click(css(".book {button}"))
+    tab.press("escape")
+    expect tab.count(css("dialog")) == 0 and state_of_day(tab) == before
+  }
+}
