@@ -91,7 +91,7 @@ h2 { font-family: var(--font-heading) }
 @media (hover: none) { .dip kbd { display: none } }
 
 dialog { border: 1px solid var(--line); border-radius: 20px; background: var(--wall); color: var(--cream) }
-dialog button:not(.primary, .plain, .ghost) { background: #ffffff1c }
+dialog button:not(.primary, .danger, .plain, .ghost) { background: #ffffff1c }
 dialog::backdrop { background: #0a0510c0 }
 
 .stars { color: #ffffff30; white-space: nowrap }

@@ -88,6 +88,7 @@ view Page() {
       </section>
     </div>
     <OpenDialog/>
+    <dialog.ConfirmDialog/>
     <toasts.ToastList/>
     <tooltips.Tooltips/>
   </main>
@@ -110,7 +111,7 @@ view OpenDialog() {
         }
       </button>
       if stick.order is some(order) and stick.stars < 3 {
-        <button on.click={shop.take_on(:order(order))}>"Try it again"</button>
+        <button on.click={shop.choose(:job(:order(order)))}>"Try it again"</button>
       }
     </Showcase>
     :inspecting(key, stick) => <Showcase stick={stick}>

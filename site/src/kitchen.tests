@@ -21,6 +21,7 @@ test "Start over keeps the day's pot, and a new day or an order gets a clean one
   expect candy_at_bottom(tab) >= 5 and shelved(tab) == 0
 
   if each(false, true) { go_to_market(tab, "42") } else { choose(tab, "First Taste") }
+  tab.click("End the day")
   wait(0.4s)
   expect ledger(tab)[2] == 0 and candy_at_bottom(tab) == 0
 }
@@ -53,6 +54,7 @@ test "a string from a day that has ended comes back as free play, even in the sa
   before = ledger(tab)
   tab.click("Start over")
   if each(false, true) { go_to_market(tab, "7") } else { choose(tab, "Boulders") }
+  tab.click("End the day")
   tab.click("Undo")
   expect not is_at_market(tab) and tab.texts(css(".ticket h2")) == ["Peach special"]
   expect ledger(tab) == before and shelved(tab) == 0
@@ -157,7 +159,7 @@ test "in and out of the market, a dipped string is on the stove, on the shelf or
   set_time_limit(5m)
   tab = open_kitchen()
   go_to_market(tab, "42")
-  var rng = random.new(each(1..5)), strings = 0, is_bare = true
+  var rng = random.new(each(1..5)), strings = 0, is_bare = true, has_started = false
 
   // Even if they were all dips, these would take less time than an Undo stays up.
   for _ in 0..24 {
@@ -174,6 +176,8 @@ test "in and out of the market, a dipped string is on the stove, on the shelf or
       }
     }
 
+    if has_started and move is :new_day | :take_order { tab.click("End the day") }
+    has_started = is_at_market(tab) and (move == :dip or (has_started and move != :new_day))
     if move == :dip and is_bare { strings += 1 }
     is_bare = move is :start_over | :new_day | :take_order
     expect (if is_bare { 0 } else { 1 }) + shelved(tab) + tab.count("Undo") == strings

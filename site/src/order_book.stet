@@ -26,7 +26,7 @@ pub view OrderBook() {
     <h3>"Or make whatever you like"</h3>
     <div class="flavors">
       for flavor in Flavor.all {
-        <button class="small" on.click={shop.take_on(:free(flavor))}>
+        <button class="small" on.click={shop.choose(:job(:free(flavor)))}>
           <Swatch flavor={flavor}/>{flavor.label}
         </button>
       }
@@ -41,7 +41,7 @@ view MarketOffer() {
   fn submit() {
     number = read_day_number(@typed)
     @is_refused = number is none and not @typed.is_blank()
-    if not @is_refused { shop.go_to_market(number) }
+    if not @is_refused { shop.choose(:market(number)) }
   }
 
   <form class="market" on.submit={submit()}>
@@ -69,7 +69,7 @@ view OrderButton(order: Order) {
   <button
     class="plain order"
     aria-current={kitchen.job == :order(order)}
-    on.click={shop.take_on(:order(order))}
+    on.click={shop.choose(:job(:order(order)))}
   >
     <Swatch flavor={order.flavor}/>
     <span class="name"><b>{order.title}</b> <small>{words.customer_of(order)}</small></span>

@@ -1,7 +1,8 @@
 import test_tabs { BrowserTab, css, open_blank_tab, role, wait }
 import ./helpers {
-  choose, clocks, dip_for, go_to_market, grow_first_taste, is_at_market, is_dipped, is_inside,
-  ledger, open_kitchen, open_market, resize, sell_first_taste, shelved, takings,
+  choose, clocks, dip, dip_for, expect_in_view, go_to_market, grow_first_taste, is_at_market,
+  is_dipped, is_inside, ledger, open_kitchen, open_market, resize, sell_first_taste, shelved,
+  takings,
 }
 
 with test_tabs
@@ -279,4 +280,65 @@ test "no button in the book ends a day by itself, from the day's first press on"
     tab.press("escape")
     expect tab.count(css("dialog")) == 0 and state_of_day(tab) == before
   }
+}
+
+test "a day that has had no press ends with no question" {
+  set_time_limit(2m)
+  tab = open_market("62")
+  wait(1s)
+  go_to_market(tab, "7")
+  expect tab.count(css("dialog")) == 0 and tab.texts(css(".stall h2"))[0].starts_with("Day 7")
+  choose(tab, "Hoarfrost")
+  expect tab.count(css("dialog")) == 0 and job(tab) == "Hoarfrost"
+}
+
+test "the question and its buttons are in view on the smallest phones, and clear of an Undo" {
+  set_time_limit(2m)
+  tab = open_blank_tab()
+  if each(false, true) { tab.add_touch_screen() }
+  tab.visit("/")
+  tab.set_frame_rate(5)
+  go_to_market(tab, "9855")
+  dip_for(tab, 0.6s)
+  tab.click("Start over")
+  choose(tab, "Hoarfrost")
+  for (width, height) in [(320, 540), (568, 320)] {
+    expect_in_view(tab, resize(tab, width, height), "[role=alertdialog]", [
+      "h2",
+      "p",
+      "button:not(.toast *)",
+    ])
+    undo = tab.bounding_box(css(".toast"))
+    expect not ["Keep selling", "End the day"].any(label => tab.bounding_box(label).overlaps(undo))
+  }
+}
+
+test "an Undo asks nothing, and the question goes if that has ended the day" {
+  set_time_limit(2m)
+  tab = open_kitchen()
+  dip_for(tab, 0.6s)
+  go_to_market(tab, "62")
+  dip_for(tab, 0.6s)
+  tab.click("Start over")
+  choose(tab, "Hoarfrost")
+  tab.click(css(".toast:first-child button", text: "Undo"))
+  expect is_at_market(tab) and tab.count(question) == 1
+  tab.click("Undo")
+  expect tab.count(question) == 0 and job(tab) == "First Taste"
+  tab.click(css("dialog button", showing: "Hoarfrost"))
+  expect tab.count(css("dialog")) == 0 and job(tab) == "Hoarfrost"
+}
+
+test "a key that's still held doesn't answer the question" {
+  set_time_limit(2m)
+  (tab, key) = (open_market("62"), each("space", "enter"))
+  tab.focus(dip)
+  tab.key_down(key)
+  wait(0.6s)
+  choose(tab, "Hoarfrost")
+  for _ in 0..2 { tab.key_repeat(key) }
+  tab.key_up(key)
+  expect tab.count(question) == 1
+  tab.press(key)
+  expect tab.count(css("dialog")) == 0 and is_at_market(tab)
 }

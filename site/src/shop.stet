@@ -1,4 +1,5 @@
 // What the player does between dips, and the dialog that's open for it.
+import widgets/dialog as dialogs
 import widgets/toasts
 import ./kitchen { Work }
 import ./rules/customer { DayNumber, last_day }
@@ -7,6 +8,7 @@ import ./rules/progress { Job }
 import ./rules/stick { Stick }
 import ./saved
 import ./sound
+import ./words
 
 pub type Dialog = order_book | served(Stick) | inspecting(key: Text, stick: Stick) | summary(Day)
 
@@ -32,18 +34,43 @@ pub fn shelve() {
   open(:served(stick))
 }
 
-pub fn take_on(job: Job) {
-  offer_undo(kitchen.start(job))
+pub type Choice = job(Job) | market(DayNumber?)
+
+// A day has no Undo, so this asks before it ends one. Either answer closes the book.
+pub action choose(choice: Choice) {
+  skip if running
+
+  if kitchen.day_under_way() is some(day) and not await ask_to_end(day) {
+    close()
+    return
+  }
+
+  match choice {
+    :job(job) => take_on(job)
+    :market(number) => go_to_market(number)
+  }
+
   close()
+}
+
+fn ask_to_end(day: Day) -> Bool {
+  await dialogs.confirm(
+    "End day {day.number}?",
+    detail: "Its takings so far are {words.coins(day.takings())}.",
+    accept: "End the day",
+    decline: "Keep selling",
+    is_destructive: true,
+  )
+}
+
+fn take_on(job: Job) { offer_undo(kitchen.start(job)) }
+
+// A day that's given no number has one drawn.
+fn go_to_market(number: DayNumber?) {
+  offer_undo(kitchen.start_day(number else (1 + Random.below(last_day))))
 }
 
 pub fn start_over() { offer_undo(kitchen.start_over()) }
-
-// A day that's given no number has one drawn.
-pub fn go_to_market(number: DayNumber?) {
-  offer_undo(kitchen.start_day(number else (1 + Random.below(last_day))))
-  close()
-}
 
 task close_market {
   run while kitchen.is_closing_time
@@ -63,6 +90,9 @@ action offer_undo(taken_off: Work?) {
   while rinsed is some(work) {
     if not await toasts.show_with_button("The old string was rinsed off.", "Undo") { return }
     rinsed = kitchen.hang(work)
+
+    // If that ended the day, there's nothing left to ask about.
+    if kitchen.day is none { choose.stop() }
   }
 }
 

@@ -74,6 +74,7 @@ test "taking another job from Orders ends the day, and shelves its candy unsold,
   grains = ledger(tab)[1]
   is_new_day = each(false, true)
   if is_new_day { go_to_market(tab, "7") } else { choose(tab, "Boulders") }
+  tab.click("End the day")
   expect is_at_market(tab) == is_new_day and ledger(tab)[1] < 150 < grains
   expect shelved(tab) == 1 and not tab.is_visible("Undo")
   tab.click(role(:button, "Peach special"))

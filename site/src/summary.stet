@@ -30,8 +30,8 @@ pub view Summary(day: Day) {
       <p>{words.best_takings(saved.best)}</p>
     </div>
     <footer>
-      <button class="primary" on.click={shop.go_to_market(day.number)}>"Same day again"</button>
-      <button on.click={shop.go_to_market(none)}>"New day"</button>
+      <button class="primary" on.click={shop.choose(:market(day.number))}>"Same day again"</button>
+      <button on.click={shop.choose(:market(none))}>"New day"</button>
     </footer>
   </SuddenModal>
 }
