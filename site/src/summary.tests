@@ -1,4 +1,4 @@
-import test_tabs { BrowserTab, css, role, wait }
+import test_tabs { BrowserTab, becomes_true, css, role, wait }
 import ./helpers {
   clocks, customers, dip_for, expect_in_view, grow_and_rinse, leading_number, resize, is_at_market,
   ledger, open_market, sell_first_taste, shelved, takings,
@@ -124,4 +124,50 @@ test "a day brings the same customers however it's played, and its sales add up 
     both = min(busy[i].size, idle[i].size)
     expect both >= 2 and busy[i][..both] == idle[i][..both]
   }
+}
+
+// Returns as the summary opens, on a day that's had its first press this long ago.
+fn run_out_the_day(tab: BrowserTab, elapsed: Duration) {
+  wait(239s - elapsed)
+  tab.set_frame_rate(20)
+  expect becomes_true(2s, () => tab.count(css(".summary")) == 1)
+}
+
+// These go by where a button is, since one that's off may not be what a press lands on.
+fn press_on(tab: BrowserTab, button: Str, by_finger: Bool) {
+  (box, frame) = (tab.bounding_box(button), tab.bounding_box(css(".summary")))
+  (x, y) = (box.x + box.width / 2.0 - frame.x, box.y + box.height / 2.0 - frame.y)
+  if by_finger {
+    tab.finger_down(css(".summary"), x, y)
+  } else {
+    tab.point_at(css(".summary"), x, y)
+    tab.pointer_down()
+  }
+}
+
+fn let_go(tab: BrowserTab, by_finger: Bool) {
+  if by_finger { tab.finger_up() } else { tab.pointer_up() }
+}
+
+test "dips that run on past 0:00 don't press Same day again, and a later press does" {
+  set_time_limit(5m)
+  by_finger = each(false, true)
+  tab = open_market("62")
+  sell_first_taste(tab)
+  wait(214s)
+  if by_finger { tab.resize(390, 664) } else { tab.resize(1280, 800) }
+  run_out_the_day(tab, 238s)
+  for (pause, held) in [(0.2s, 0s), (0.8s, 0s), (0.8s, 1.2s)] {
+    wait(pause)
+    press_on(tab, "Same day again", by_finger)
+    wait(held)
+    let_go(tab, by_finger)
+    expect tab.texts(css(".summary :is(.total, .medal, .unserved)"))
+      == ["Takings 18", "No medal", "8 customers left unserved."]
+  }
+
+  wait(0.5s)
+  press_on(tab, "Same day again", by_finger)
+  let_go(tab, by_finger)
+  expect tab.texts(css(".stall h2"))[0].starts_with("Day 62") and clocks(tab)[0] == "4:00"
 }
