@@ -1,7 +1,7 @@
 import test_tabs { BrowserTab, becomes_true, css, role, wait }
 import ./helpers {
   clocks, customers, dip_for, expect_in_view, grow_and_rinse, leading_number, resize, is_at_market,
-  ledger, open_market, sell_first_taste, shelved, takings,
+  ledger, open_market, stage, sell_first_taste, shelved, takings,
 }
 
 with test_tabs
@@ -126,11 +126,10 @@ test "a day brings the same customers however it's played, and its sales add up 
   }
 }
 
-// Returns as the summary opens, on a day that's had its first press this long ago.
-fn run_out_the_day(tab: BrowserTab, elapsed: Duration) {
-  wait(239s - elapsed)
+// Returns as the summary opens, which has to be within three seconds.
+fn wait_for_summary(tab: BrowserTab) {
   tab.set_frame_rate(20)
-  expect becomes_true(2s, () => tab.count(css(".summary")) == 1)
+  expect becomes_true(3s, () => is_summary_up(tab))
 }
 
 // These go by where a button is, since one that's off may not be what a press lands on.
@@ -156,7 +155,7 @@ test "dips that run on past 0:00 don't press Same day again, and a later press d
   sell_first_taste(tab)
   wait(214s)
   if by_finger { tab.resize(390, 664) } else { tab.resize(1280, 800) }
-  run_out_the_day(tab, 238s)
+  wait_for_summary(tab)
   for (pause, held) in [(0.2s, 0s), (0.8s, 0s), (0.8s, 1.2s)] {
     wait(pause)
     press_on(tab, "Same day again", by_finger)
@@ -170,4 +169,77 @@ test "dips that run on past 0:00 don't press Same day again, and a later press d
   press_on(tab, "Same day again", by_finger)
   let_go(tab, by_finger)
   expect tab.texts(css(".stall h2"))[0].starts_with("Day 62") and clocks(tab)[0] == "4:00"
+}
+
+const buttons = ["Same day again", "New day", "Close"]
+
+fn open_last_seconds() -> BrowserTab {
+  tab = open_market("62")
+  tab.press("space")
+  wait(238s)
+  tab
+}
+
+fn is_summary_up(tab: BrowserTab) -> Bool { tab.count(css(".summary")) == 1 }
+
+test "no press that begins in the summary's first two seconds counts, and the next one does" {
+  set_time_limit(5m)
+  (last, by_finger) = (each(0..3), each(false, true))
+  tab = open_last_seconds()
+  wait_for_summary(tab)
+  for _ in 0..3 {
+    for button in buttons {
+      expect tab.is_disabled(button)
+      press_on(tab, button, by_finger)
+      wait(0.2s)
+      let_go(tab, by_finger)
+      expect is_summary_up(tab)
+    }
+  }
+
+  // This one begins at 1.8 seconds, and ends after the buttons have come on.
+  press_on(tab, buttons[last], by_finger)
+  wait([0.3s, 1.2s, 10s][last])
+  let_go(tab, by_finger)
+  expect is_summary_up(tab) and buttons.all(button => tab.is_enabled(button))
+
+  press_on(tab, buttons[last], by_finger)
+  let_go(tab, by_finger)
+  expect not is_summary_up(tab) and is_at_market(tab) == (buttons[last] != "Close")
+  expect tab.has_text(css("main"), "Day 62") == (buttons[last] == "Same day again")
+}
+
+test "no key that goes down in those seconds counts either, and the next one does" {
+  set_time_limit(5m)
+  (tab, key) = (open_last_seconds(), each("space", "enter"))
+  wait_for_summary(tab)
+  for _ in 0..4 {
+    tab.press("tab")
+    tab.press(key)
+    wait(0.4s)
+    expect is_summary_up(tab)
+  }
+
+  tab.key_down(key)
+  wait(1s)
+  tab.focus("Same day again")
+  tab.key_repeat(key)
+  tab.key_up(key)
+  expect is_summary_up(tab)
+  tab.press(key)
+  expect clocks(tab)[0] == "4:00"
+}
+
+test "a dip that's held from before 0:00 presses nothing, and Escape closes the summary at once" {
+  set_time_limit(5m)
+  (tab, held) = (open_last_seconds(), each(0s, 3s))
+  tab.resize(1280, 800)
+  tab.point_at(stage, 640.0, 515.0)
+  tab.pointer_down()
+  wait_for_summary(tab)
+  wait(held)
+  tab.pointer_up()
+  expect is_summary_up(tab)
+  tab.press("escape")
+  expect not is_summary_up(tab) and tab.texts(css(".ticket h2")) == ["Lime special"]
 }
