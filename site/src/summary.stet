@@ -8,14 +8,24 @@ import ./saved
 import ./shop
 import ./words
 
-// It opens in the middle of play, so the focus starts where a late Space can't press anything.
+const time_to_notice = 2s
+
+// It opens in the middle of play, so the focus starts where a late Space can't press anything, and
+// its buttons stay off while a press may still be meant as a dip.
 pub view Summary(day: Day) {
+  var is_ready = false
+
+  task get_ready {
+    await sleep(time_to_notice)
+    @is_ready = true
+  }
+
   <SuddenModal class="summary" aria-label="The day's summary">
     <header>
       <h2 tabindex="-1" autofocus>"Day {day.number} has closed"</h2>
-      <button class="ghost icon" aria-label="Close" on.click={shop.close()}>
+      <LateButton class="ghost icon" aria-label="Close" is_on={@is_ready} on.press={shop.close()}>
         <Icon name={icons.x}/>
-      </button>
+      </LateButton>
     </header>
     <div class="receipt">
       <ol aria-label="Sales">
@@ -30,10 +40,28 @@ pub view Summary(day: Day) {
       <p>{words.best_takings(saved.best)}</p>
     </div>
     <footer>
-      <button class="primary" on.click={shop.choose(:market(day.number))}>"Same day again"</button>
-      <button on.click={shop.choose(:market(none))}>"New day"</button>
+      <LateButton class="primary" is_on={@is_ready} on.press={shop.choose(:market(day.number))}>
+        "Same day again"
+      </LateButton>
+      <LateButton is_on={@is_ready} on.press={shop.choose(:market(none))}>"New day"</LateButton>
     </footer>
   </SuddenModal>
+}
+
+// A browser clicks a button that's on when the pointer lifts, even if it was off when that came
+// down. A key's click has no count, and needs no such care, since a button that's off can't have
+// the focus.
+view LateButton(is_on: Bool, on.press, children: view(), ...button) {
+  var was_on_when_pressed = false
+
+  <button
+    ...
+    disabled={not is_on}
+    on.pointerdown={@was_on_when_pressed = is_on}
+    on.click={if @was_on_when_pressed or event.click_count == 0 { on.press() }}
+  >
+    children()
+  </button>
 }
 
 view SaleRow(sale: Sale) {

@@ -36,6 +36,7 @@ test "at 0:00 the candy is shelved unsold, and a summary shows the day and offer
   tab.point_at(css(".summary"), 150.0, 510.0 - tab.bounding_box(css(".summary")).y)
   tab.pointer_down()
   tab.pointer_up()
+  wait(2s)
   tab.click("Same day again")
   expect clocks(tab) == ["4:00", "0:55", "1:05", "1:35"] and takings(tab) == 0
   expect customers(tab) == ["Full First Taste", "Full River Pebbles", "Medium Sugared Gems"]
@@ -64,6 +65,7 @@ test "a string that's behind an Undo at 0:00 comes back as free play" {
     "No best takings yet.",
   ]
   is_closed = each(true, false)
+  wait(2s)
   tab.click(if is_closed { "Close" } else { "New day" })
   expect is_at_market(tab) != is_closed and not tab.has_text(css("main"), "Day 42")
   tab.click("Undo")
@@ -117,6 +119,7 @@ test "a day brings the same customers however it's played, and its sales add up 
     expect not tab.bounding_boxes(css("dialog button")).any(button => button.overlaps(thumb))
   }
 
+  wait(2s)
   tab.click("Same day again")
   idle = play_day(tab, false)
   expect tab.texts(css(".stall h2"))[0].starts_with("Day 42") and takings(tab) == 0
