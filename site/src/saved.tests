@@ -1,5 +1,5 @@
 import test_tabs { BrowserTab, css, wait }
-import ./helpers { open_kitchen, open_market, sell_first_taste, takings }
+import ./helpers { grow_first_taste, open_kitchen, open_market, sell_first_taste, shelved, takings }
 
 with test_tabs
 
@@ -49,4 +49,37 @@ test "a best that can't be read counts as none" {
   tab.store(:unsent, "best", "\{\"day\":{day},\"takings\":1410}", is_heard: false)
   tab.reload()
   expect best_shown(tab) == expected
+}
+
+// A browser that's killed can lose its latest texts, but keeps its files.
+fn crash_and_reopen(tab: BrowserTab, progress: Str? = none) {
+  tab.store(:local, "progress", progress, is_heard: false)
+  tab.reload()
+  tab.set_frame_rate(5)
+  wait(0.5s)
+}
+
+// The ticket's title, and the book's.
+fn standing(tab: BrowserTab) -> List<Text> {
+  tab.click("Orders")
+  titles = tab.texts(css(".ticket h2, .book h2"))
+  tab.press("escape")
+  titles
+}
+
+test "stars outlast a crash, eaten or not, and the game then opens on the next order" {
+  set_time_limit(2m)
+  (tab, is_eaten) = (open_kitchen(), each(true, false))
+  grow_first_taste(tab)
+  tab.click("Serve it")
+  tab.click("Next order")
+  if is_eaten {
+    tab.click(css(".jar"))
+    tab.click("Eat it")
+  }
+
+  wait(1s)
+  crash_and_reopen(tab)
+  expect standing(tab) == ["Hoarfrost", "Order book 3 of 24 stars"]
+  expect shelved(tab) == if is_eaten { 0 } else { 1 }
 }
