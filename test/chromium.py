@@ -34,7 +34,7 @@ class Browser:
         try:
             tab = self.call("Target.createTarget", url=self.url, width=1280, height=900, newWindow=True)
             self.session = self.call("Target.attachToTarget", flatten=True, **tab)["sessionId"]
-            self.wait_for("the game to open", lambda: self.run("document.querySelector('.stage')?.width > 300"))
+            self.wait_for_game()
         except BaseException:
             self.__exit__()
             raise
@@ -72,6 +72,15 @@ class Browser:
         while not condition():
             assert time.monotonic() < deadline, f"gave up waiting for {what}"
             time.sleep(0.05)
+
+    def wait_for_game(self):
+        is_drawn = "!window.is_leaving && document.querySelector('.stage')?.width > 300"
+        self.wait_for("the game to open", lambda: self.run(is_drawn))
+
+    def reload(self):
+        self.run("window.is_leaving = true")
+        self.call("Page.reload")
+        self.wait_for_game()
 
     def texts(self, selector):
         return self.run(f"[...document.querySelectorAll({selector!r})].map(it => it.textContent.trim())")

@@ -132,3 +132,20 @@ pub fn spoil_a_hoarfrost(tab: BrowserTab) {
   dip_for(tab, 5s)
   wait(0.8s)
 }
+
+fn gem_json(size: Int) -> Text {
+  `{"size":SIZE,"corners":[{"x":-9,"y":30},{"x":9,"y":30},{"x":0,"y":50}]}`.replace(
+    "SIZE",
+    "{size}",
+  )
+}
+
+// Saves a stick as an earlier visit would have.
+pub fn store_stick(tab: BrowserTab, order: Str, day: Int, sizes: [Int], stars: Int = 2) {
+  text = `{"order":"ORDER","flavor":"cherry","stars":STARS,"seconds":47,"worst_drop":20,"gems":[GEMS],"made_at":"2027-01-DAYT12:00:00Z"}`
+    .replace("ORDER", order)
+    .replace("STARS", "{stars}")
+    .replace("GEMS", sizes.map(gem_json).join(","))
+    .replace("DAY", day.zero_pad(2))
+  tab.store_file("sticks/{order}", text.bytes)
+}

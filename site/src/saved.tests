@@ -1,5 +1,10 @@
-import test_tabs { BrowserTab, css, wait }
-import ./helpers { grow_first_taste, open_kitchen, open_market, sell_first_taste, shelved, takings }
+import random
+import test_tabs { BrowserTab, css, open_blank_tab, wait }
+import ./helpers {
+  choose, dip_for, grow_first_taste, open_kitchen, open_market, sell_first_taste, shelved,
+  store_stick, takings,
+}
+import ./rules/order { Order }
 
 with test_tabs
 
@@ -82,4 +87,96 @@ test "stars outlast a crash, eaten or not, and the game then opens on the next o
   crash_and_reopen(tab)
   expect standing(tab) == ["Hoarfrost", "Order book 3 of 24 stars"]
   expect shelved(tab) == if is_eaten { 0 } else { 1 }
+}
+
+type Event = earn | eat | reload | crash
+
+// A crash takes the saved book back to any text that it has held, or to none.
+test "through any run of sticks, meals and crashes, an order keeps the most stars that it has had" {
+  set_time_limit(5m)
+  var rng = random.new(each(1..5))
+  var most = List.filled_by(8, i => if i < 3 { rng.below(3) } else { 0 })
+  tab = open_with_stars(most)
+  var texts: List<Text?> = [none]
+  for _ in 0..16 {
+    texts.push(tab.stored(:local, "progress"))
+    event = Event.all[rng.below(Event.all.size)]
+    match event {
+      :earn => {
+        (i, stars) = (rng.below(4), 1 + rng.below(3))
+        store_stick(tab, Order.all[i].name, 1, [50], stars: stars)
+        most[i] = max(most[i], stars)
+      }
+      :eat => while shelved(tab) > 0 {
+        tab.click(css("li:first-child > .jar"))
+        tab.click("Eat it")
+      }
+      :reload => crash_and_reopen(tab, progress: tab.stored(:local, "progress"))
+      :crash => crash_and_reopen(tab, progress: texts[rng.below(texts.size)])
+    }
+
+    wait(0.6s)
+    shown = standing(tab)
+    expect shown[1] == "Order book {most.sum()} of 24 stars"
+    if event is :reload | :crash {
+      expect shown[0] == Order.all[most.find(0) else panic("all filled")].title
+    }
+  }
+}
+
+// Opens a game that has saved only the book's text, with these stars for each order.
+fn open_with_stars(stars: [Int]) -> BrowserTab {
+  entries = List.filled_by(stars.size, i => "[\"{Order.all[i].name}\",{stars[i]}]")
+  tab = open_blank_tab()
+  tab.store(:local, "progress", "\{\"best\":[{entries.join(",")}]}")
+  tab.visit("/")
+  tab.set_frame_rate(5)
+  tab
+}
+
+test "stars that are only in the book's text are read, and can be bettered" {
+  set_time_limit(2m)
+  tab = open_with_stars([3, 2])
+  expect standing(tab) == ["River Pebbles", "Order book 5 of 24 stars"]
+  choose(tab, "Hoarfrost")
+  wait(2.6s)
+  for _ in 0..2 {
+    dip_for(tab, 3.6s)
+    wait(8.4s)
+  }
+
+  dip_for(tab, 1s)
+
+  tab.click("Serve it")
+  expect tab.name_of(css("dialog .stars")) == "3 stars"
+  tab.reload()
+  expect standing(tab) == ["River Pebbles", "Order book 6 of 24 stars"]
+}
+
+test "stars that are earned while storage is full are saved once it isn't, if their stick is" {
+  set_time_limit(2m)
+  tab = open_kitchen()
+  grow_first_taste(tab)
+  tab.set_storage_full(true)
+  tab.click("Serve it")
+  tab.click("Next order")
+  wait(1s)
+  tab.set_storage_full(false)
+  dip_for(tab, 1s)
+  tab.click("Shelve it unfinished")
+  tab.press("escape")
+  wait(1s)
+  tab.click(css("li:last-child > .jar"))
+  tab.click("Eat it")
+  wait(1s)
+  crash_and_reopen(tab)
+  expect standing(tab) == ["Hoarfrost", "Order book 3 of 24 stars"] and shelved(tab) == 1
+}
+
+test "stars from another tab show in the book, and leave this tab's ticket alone" {
+  tab = open_kitchen()
+  wait(0.6s)
+  store_stick(tab, "first_taste", 1, [50])
+  wait(0.6s)
+  expect standing(tab) == ["First Taste", "Order book 2 of 24 stars"]
 }
