@@ -45,6 +45,14 @@ task ask_before_leaving {
   await router.ask_before_leaving("Leave, and lose what's on the stove?")
 }
 
+// Stars that a crash took come back a moment after the page opens, and the job may then be wrong.
+task open_on_first_open_order {
+  await until not saved.is_loading
+
+  is_untouched = @newest_string == 0 and @batch.age == 0 and not @is_held_down
+  if is_untouched { @job = saved.progress.next_job() }
+}
+
 // The picture has all the sugar that the ledger says is at the bottom.
 tested claim @motion.heap.grains() == @batch.sugar.fallen
 

@@ -34,6 +34,24 @@ pub fn Progress.record(edit self, order: Order, stars: Stars) {
   @best[order] = max(@stars_of(order), stars)
 }
 
+// The stars that one try at an order has earned.
+pub data Rating { order: Order, stars: Stars }
+Rating is Json
+
+pub fn Progress.raised_to(self, ratings: [Rating]) -> Progress {
+  // No star is lost, and none is made up.
+  claim every order: Order { result.stars_of(order) >= @stars_of(order) }
+  claim every rating in ratings { result.stars_of(rating.order) >= rating.stars }
+  claim every order: Order {
+    result.stars_of(order) == @stars_of(order)
+      or any rating in ratings { rating.order == order and rating.stars == result.stars_of(order) }
+  }
+
+  var raised = self
+  for rating in ratings { raised.record(rating.order, rating.stars) }
+  raised
+}
+
 // The first order that's still open, or free play once they're all filled.
 pub fn Progress.next_job(self) -> Job {
   claim match result {
