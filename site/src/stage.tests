@@ -1,4 +1,4 @@
-import test_tabs { BrowserTab, TestColor, wait }
+import test_tabs { BrowserTab, TestColor, role, wait }
 import ./helpers {
   candy_at_bottom, dip, dip_for, is_dipped, ledger, open_kitchen, spoil_a_hoarfrost, stage,
 }
@@ -158,4 +158,29 @@ test "a snapped crystal is drawn at the bottom of the pot" {
   expect candy_at_bottom(tab, left: 570.0) == 0  // This one drifts to the right.
   wait(2.4s)
   expect candy_at_bottom(tab, left: 570.0) >= 3
+}
+
+// The notice isn't part of the game's own markup.
+fn open_with_notice() -> BrowserTab {
+  tab = open_kitchen()
+  tab.set_storage_full(true)
+  dip_for(tab, 1s)
+  tab.click("Shelve it unfinished")
+  tab.press("escape")
+  wait(1s)
+  expect tab.has_text(role(:alert), "couldn't be saved")
+  tab
+}
+
+test "the string rises when its key is let go on the notice that a save has failed" {
+  set_time_limit(2m)
+  (tab, key) = (open_with_notice(), each("space", "enter"))
+  tab.focus(dip)
+  tab.key_down(key)
+  wait(1s)
+  tab.focus("Dismiss")
+  expect is_dipped(tab)
+  tab.key_up(key)
+  wait(1s)
+  expect not is_dipped(tab) and tab.is_visible("Dismiss")
 }
