@@ -1,4 +1,4 @@
-import test_tabs { BrowserTab, TestColor, role, wait }
+import test_tabs { BrowserTab, TestColor, css, role, wait }
 import ./helpers {
   candy_at_bottom, dip, dip_for, is_dipped, ledger, open_kitchen, spoil_a_hoarfrost, stage,
 }
@@ -183,4 +183,58 @@ test "the string rises when its key is let go on the notice that a save has fail
   tab.key_up(key)
   wait(1s)
   expect not is_dipped(tab) and tab.is_visible("Dismiss")
+}
+
+type Holder = space | enter | mouse | finger
+
+fn take_hold(tab: BrowserTab, holder: Holder) {
+  match holder {
+    :space | :enter => {
+      tab.focus(dip)
+      tab.key_down(holder.name)
+    }
+    :mouse => {
+      tab.point_at(stage, 640.0, 300.0)
+      tab.pointer_down()
+    }
+    :finger => tab.finger_down(dip, 20.0, 20.0)
+  }
+}
+
+// A pointer slides to the target first, and a key is let go with the focus on it.
+fn let_go_at(tab: BrowserTab, holder: Holder, target: Str) {
+  tab.focus(target)
+  match holder {
+    :space | :enter => tab.key_up(holder.name)
+    :mouse => {
+      tab.point_at(target, 8.0, 8.0)
+      tab.pointer_up()
+    }
+    :finger => {
+      tab.finger_move(target, 8.0, 8.0)
+      tab.finger_up()
+    }
+  }
+}
+
+fn is_held(tab: BrowserTab) -> Bool { tab.attribute(dip, "aria-pressed") == "true" }
+
+test "the string is held exactly while something holds it, wherever each is let go" {
+  set_time_limit(5m)
+  (tab, holder) = (open_with_notice(), Holder.all[each(0..4)])
+  for target in ["Dismiss", dip, "Sound", "Orders", css(".jar"), css(".shelf ul")] {
+    take_hold(tab, holder)
+    expect is_held(tab)
+    let_go_at(tab, holder, target)
+    expect not is_held(tab) and tab.count(css("dialog")) == 0
+  }
+
+  for other in Holder.all.filter(it => it != holder) {
+    take_hold(tab, other)
+    take_hold(tab, holder)
+    let_go_at(tab, other, "Dismiss")
+    expect is_held(tab)
+    let_go_at(tab, holder, "Dismiss")
+    expect not is_held(tab)
+  }
 }
