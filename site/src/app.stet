@@ -1,3 +1,4 @@
+import browser
 import widgets/dialog
 import widgets/shortcuts
 import widgets/toasts
@@ -61,16 +62,22 @@ fn press_key(event: KeyEvent) {
 
   if event.key != " " { return }
   event.prevent_default()
-  kitchen.hold(:key(event.key))
+  kitchen.hold(:key(event.code))
 }
 
-fn release_key(event: KeyEvent) {
-  if event.key == " " and kitchen.is_held_down { event.prevent_default() }
-  kitchen.let_go(:key(event.key))
+// A key comes up wherever the focus has gone, which may be a notice that's outside the page's markup.
+fn hear_keys_come_up() {
+  window.on_keyup(
+    event => {
+      if event.key == " " and kitchen.is_held_down { event.prevent_default() }
+      kitchen.let_go(:key(event.code))
+    },
+    capture: true,
+  )
 }
 
 view Page() {
-  <main class="kitchen dark" on.keydown={press_key(event)} on.keyup={release_key(event)}>
+  <main class="kitchen dark" on.keydown={press_key(event)} on.mount={hear_keys_come_up()}>
     <Stage/>
     <div class="side left">
       <header class="masthead">

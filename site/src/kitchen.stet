@@ -11,7 +11,7 @@ import ./rules/texture { texture_of, tiny_below }
 import ./saved
 import ./sound
 
-// Something that can hold the string down.
+// Something that can hold the string down. A key goes by its code, since there may be two Enters.
 pub type Grip = pointer(Int) | key(Text)
 
 pub var job = saved.progress.next_job()
@@ -169,7 +169,7 @@ task let_go_on_leaving {
 
 var is_paused = false
 
-// A dialog keeps keys to itself, so whatever is held when one opens has to be let go here.
+// Whatever is held when a dialog opens is let go, so that no dip goes on after it.
 pub fn pause() {
   @is_paused = true
   @grips = Set<Grip>()

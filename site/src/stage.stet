@@ -54,7 +54,7 @@ pub view DipButton() {
     on.pointerup={release(event)}
     on.pointercancel={release(event)}
     on.contextmenu.prevent={}
-    on.keydown.enter.prevent={kitchen.hold(:key(event.key))}
+    on.keydown.enter.prevent={kitchen.hold(:key(event.code))}
   >
     <Icon name={icons.arrow_down_to_line}/>
     "Hold to dip"
