@@ -1,0 +1,47 @@
+#!/usr/bin/env -S python3 -B
+"""The pictures come back by themselves when the browser restarts its graphics process."""
+from chromium import Browser, site_and_profile
+
+# Only a canvas that's drawn by a GPU is lost, so this one is made in software.
+GPU = ["--use-angle=swiftshader", "--enable-unsafe-swiftshader", "--ignore-gpu-blocklist"]
+
+
+def inked(game, selector):
+    """The share of each canvas that's painted. This reads a copy, since reading one takes it off the GPU."""
+    return game.run(f"""[...document.querySelectorAll({selector!r})].map(canvas => {{
+      const pen = new OffscreenCanvas(64, 64).getContext("2d", {{ willReadFrequently: true }})
+      pen.drawImage(canvas, 0, 0, 64, 64)
+      return pen.getImageData(0, 0, 64, 64).data.filter((byte, i) => i % 4 == 3 && byte).length / 4096
+    }})""")
+
+
+def dip(game):
+    bare = game.texts(".ledger .on-string dd")
+    game.hold_space(True)
+    game.wait_for("a dip", lambda: game.texts(".ledger .on-string dd") != bare)
+    game.hold_space(False)
+    game.wait_for("a lift", lambda: "over" in game.run("document.querySelector('.stage').ariaLabel"))
+
+
+def reset_graphics(game):
+    game.run("""window.is_pot_back = false
+      document.querySelector(".stage").oncontextrestored = () => { is_pot_back = true }""")
+    game.call("Browser.crashGpuProcess")
+    game.wait_for("the pot to come back", lambda: game.run("is_pot_back"))
+
+
+with site_and_profile() as (url, profile), Browser(url, profile, *GPU) as game:
+    for _ in range(3):
+        dip(game)
+        game.click("Shelve it unfinished")
+        game.click("Back to the stove")
+    game.click("Orders")
+    game.click("Market day")
+    dip(game)
+
+    day = ".stall h2, .ledger .on-string dd"
+    before = (game.texts(day), inked(game, ".jar canvas, .room"))
+    assert len(before[1]) == 4 and min(before[1]) > 0.1, before
+    reset_graphics(game)
+    game.wait_for("the jars and the wall", lambda: inked(game, ".jar canvas, .room") == before[1], seconds=20)
+    assert game.texts(day) == before[0]
