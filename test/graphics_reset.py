@@ -45,3 +45,12 @@ with site_and_profile() as (url, profile), Browser(url, profile, *GPU) as game:
     reset_graphics(game)
     game.wait_for("the jars and the wall", lambda: inked(game, ".jar canvas, .room") == before[1], seconds=20)
     assert game.texts(day) == before[0]
+
+    # This has every kind of canvas at once, and a second reset.
+    game.click("Orders")
+    game.click("First TasteLittle Wren★★★")
+    game.click("End the day")
+    game.click("Honey special")
+    game.wait_for("the stick", lambda: game.texts("dialog canvas") and min(inked(game, "canvas")) > 0.05)
+    reset_graphics(game)
+    game.wait_for("every picture", lambda: min(inked(game, "canvas")) > 0.05, seconds=20)
