@@ -32,9 +32,9 @@ class Browser:
 
     def __enter__(self):
         try:
-            tab = self.call("Target.createTarget", url=self.url, width=1280, height=900, newWindow=True)
+            tab = self.call("Target.createTarget", url="about:blank", width=1280, height=900, newWindow=True)
             self.session = self.call("Target.attachToTarget", flatten=True, **tab)["sessionId"]
-            self.wait_for_game()
+            self.open_game()
         except BaseException:
             self.__exit__()
             raise
@@ -73,14 +73,9 @@ class Browser:
             assert time.monotonic() < deadline, f"gave up waiting for {what}"
             time.sleep(0.05)
 
-    def wait_for_game(self):
-        is_drawn = "!window.is_leaving && document.querySelector('.stage')?.width > 300"
-        self.wait_for("the game to open", lambda: self.run(is_drawn))
-
-    def reload(self):
-        self.run("window.is_leaving = true")
-        self.call("Page.reload")
-        self.wait_for_game()
+    def open_game(self):
+        self.call("Page.navigate", url=self.url)
+        self.wait_for("the game to open", lambda: self.run("document.querySelector('.stage')?.width > 300"))
 
     def texts(self, selector):
         return self.run(f"[...document.querySelectorAll({selector!r})].map(it => it.textContent.trim())")

@@ -56,7 +56,7 @@ with site_and_profile() as (url, profile):
             (lambda: choose("Lime"), "Lime special"),
             (dip, "First Taste"),
         ]:
-            game.reload()
+            game.open_game()
             assert game.texts(".ticket h2") == ["First Taste"]
             start()
             game.run("wake_disk()")

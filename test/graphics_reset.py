@@ -16,6 +16,7 @@ def inked(game, selector):
 
 
 def dip(game):
+    game.wait_for("syrup that won't melt the string bare", lambda: "warm" not in game.texts(".zone")[0])
     bare = game.texts(".ledger .on-string dd")
     game.hold_space(True)
     game.wait_for("a dip", lambda: game.texts(".ledger .on-string dd") != bare)
@@ -39,11 +40,16 @@ with site_and_profile() as (url, profile), Browser(url, profile, *GPU) as game:
     game.click("Market day")
     dip(game)
 
-    day = ".stall h2, .ledger .on-string dd"
-    before = (game.texts(day), inked(game, ".jar canvas, .room"))
+    day, stills = ".stall h2, .ledger .on-string dd", ".jar canvas, .room"
+    before = (game.texts(day), inked(game, stills))
     assert len(before[1]) == 4 and min(before[1]) > 0.1, before
     reset_graphics(game)
-    game.wait_for("the jars and the wall", lambda: inked(game, ".jar canvas, .room") == before[1], seconds=20)
+
+    # The browser may go on without its GPU, which smooths edges a little differently.
+    def is_as_before():
+        return all(abs(now - then) < 0.02 for now, then in zip(inked(game, stills), before[1], strict=True))
+
+    game.wait_for("the jars and the wall", is_as_before, seconds=20)
     assert game.texts(day) == before[0]
 
     # This has every kind of canvas at once, and a second reset.
