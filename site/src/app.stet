@@ -65,15 +65,13 @@ fn press_key(event: KeyEvent) {
   kitchen.hold(:key(event.code))
 }
 
-// A key comes up wherever the focus has gone, which may be a notice that's outside the page's markup.
+// A key comes up wherever the focus has gone, which may be a notice that's outside the page's
+// markup.
 fn hear_keys_come_up() {
-  window.on_keyup(
-    event => {
-      if event.key == " " and kitchen.is_held_down { event.prevent_default() }
-      kitchen.let_go(:key(event.code))
-    },
-    capture: true,
-  )
+  window.on_keyup(event => {
+    if event.key == " " and kitchen.is_held_down { event.prevent_default() }
+    kitchen.let_go(:key(event.code))
+  }, capture: true)
 }
 
 view Page() {

@@ -1,6 +1,7 @@
 // The sticks that have been made, each in its jar.
 import browser
 import ./coins { Coins }
+import ./picture/pen { keep_painted }
 import ./picture/portrait
 import ./rules/stick { Stick }
 import ./saved
@@ -19,11 +20,10 @@ pub view Shelf() {
   </section>
 }
 
-// A jar is only painted when its size changes, and its style sheet adds the twinkle.
+// A jar is a still picture, and its style sheet adds the twinkle.
 fn paint(canvas: HTMLCanvasElement, stick: Stick) {
-  pen = canvas.get_context("2d") else return
   (gems, hue) = (stick.gems, stick.flavor.hue)
-  ResizeObserver(_ => portrait.draw_portrait(pen, gems, hue, 0.0)).observe(canvas)
+  keep_painted(canvas, pen => portrait.draw_portrait(pen, gems, hue, 0.0))
 }
 
 view Jar(stick: Stick, on.open) {

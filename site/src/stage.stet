@@ -2,6 +2,7 @@
 import browser
 import icons { Icon }
 import ./kitchen
+import ./picture/pen { keep_painted }
 import ./picture/room
 import ./picture/scene
 import ./saved
@@ -12,11 +13,8 @@ fn press(event: PointerEvent) {
 
 fn release(event: PointerEvent) { kitchen.let_go(:pointer(event.id)) }
 
-// The room has a canvas of its own, since it only has to be painted when its size changes.
-fn paint_room(canvas: HTMLCanvasElement) {
-  pen = canvas.get_context("2d") else return
-  ResizeObserver(_ => room.draw_room(pen)).observe(canvas)
-}
+// The room has a canvas of its own, since it doesn't have to be painted in every frame.
+fn paint_room(canvas: HTMLCanvasElement) { keep_painted(canvas, pen => room.draw_room(pen)) }
 
 fn animate(canvas: HTMLCanvasElement) {
   pen = canvas.get_context("2d") else return

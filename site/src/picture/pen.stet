@@ -22,6 +22,14 @@ pub fn clear_to_fit(pen: Pen) -> Point {
   size
 }
 
+// For a picture that isn't painted in every frame. A canvas is wiped when the browser resets its
+// graphics, as well as when its size changes.
+pub fn keep_painted(canvas: HTMLCanvasElement, paint: later nonblocking fn(Pen)) {
+  pen = canvas.get_context("2d") else return
+  ResizeObserver(_ => paint(pen)).observe(canvas)
+  canvas.on_contextrestored(_ => paint(pen))
+}
+
 fn pixels(length: F64) -> Int { length.round().to_int_clamped(1, 8192) }
 
 pub fn hsl(hue: F64, saturation: F64, lightness: F64, alpha: F64 = 1.0) -> Text {

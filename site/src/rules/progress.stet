@@ -43,8 +43,9 @@ pub fn Progress.raised_to(self, ratings: [Rating]) -> Progress {
   claim every order: Order { result.stars_of(order) >= @stars_of(order) }
   claim every rating in ratings { result.stars_of(rating.order) >= rating.stars }
   claim every order: Order {
-    result.stars_of(order) == @stars_of(order)
-      or any rating in ratings { rating.order == order and rating.stars == result.stars_of(order) }
+    result.stars_of(order) == @stars_of(order) or any rating in ratings {
+      rating.order == order and rating.stars == result.stars_of(order)
+    }
   }
 
   var raised = self
