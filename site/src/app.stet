@@ -65,8 +65,7 @@ fn press_key(event: KeyEvent) {
   kitchen.hold(:key(event.code))
 }
 
-// A key comes up wherever the focus has gone, which may be a notice that's outside the page's
-// markup.
+// A key comes up wherever the focus has gone, which may be a notice that's outside this markup.
 fn hear_keys_come_up() {
   window.on_keyup(event => {
     if event.key == " " and kitchen.is_held_down { event.prevent_default() }
