@@ -82,13 +82,25 @@ pub fn litter_the_pot(tab: BrowserTab) {
   dip_for(tab, 1s)
 }
 
-// Grows enough for any First Taste in two swings of the stove, and sells it to the first line.
-pub fn sell_first_taste(tab: BrowserTab) {
+// Grows enough for any First Taste, in two whole swings of the stove.
+pub fn grow_for_sale(tab: BrowserTab) {
   dip_for(tab, 6.5s)
   wait(6.5s)
   dip_for(tab, 5s)
   wait(6s)
+}
+
+pub fn sell_first_taste(tab: BrowserTab) {
+  grow_for_sale(tab)
   tab.press("1")
+}
+
+// Opens day 62, and sells a First Taste with its tip 24 seconds after the first press.
+pub fn open_after_sale() -> BrowserTab {
+  tab = open_market("62")
+  sell_first_taste(tab)
+  expect clocks(tab) == ["3:36", "0:55", "0:41", "1:11"] and takings(tab) == 18
+  tab
 }
 
 // Takes one swing of the stove: a dip through the cool spell, and a brief one in the warm.

@@ -2,8 +2,8 @@ import random
 import test_tabs { BrowserTab, becomes_true, css, role, wait }
 import ./helpers {
   candy_at_bottom, choose, clocks, customers, dip, dip_for, go_to_market, grow_and_rinse,
-  is_at_market, is_dipped, leading_number, ledger, litter_the_pot, open_kitchen, open_market,
-  shelved, spoil_a_hoarfrost, takings,
+  grow_for_sale, is_at_market, is_dipped, leading_number, ledger, litter_the_pot, open_kitchen,
+  open_market, shelved, spoil_a_hoarfrost, takings,
 }
 
 with test_tabs
@@ -91,6 +91,20 @@ test "a string that suits two customers is sold once, and is kept with its day a
   tab.press("escape")
   tab.click("Orders")
   expect tab.texts(css("dialog h2")) == ["Order book 0 of 24 stars"]
+}
+
+test "a line's key sells nothing while Orders is open, wherever the focus is in it" {
+  set_time_limit(2m)
+  tab = open_market("62")
+  grow_for_sale(tab)
+  tab.click("Orders")
+  tab.press("1")
+  tab.focus("Day number")
+  tab.press("1")
+  expect takings(tab) == 0 and shelved(tab) == 0
+  tab.press("escape")
+  tab.press("1")
+  expect takings(tab) == 18 and shelved(tab) == 1
 }
 
 // Day 17 opens with a small First Taste at 9 coins, and then a full one at 15.

@@ -1,8 +1,8 @@
 import test_tabs { BrowserTab, css, open_blank_tab, role, wait }
 import ./helpers {
   choose, clocks, dip, dip_for, expect_in_view, go_to_market, grow_first_taste, is_at_market,
-  is_dipped, is_inside, ledger, open_kitchen, open_market, resize, sell_first_taste, shelved,
-  takings,
+  is_dipped, is_inside, ledger, open_after_sale, open_kitchen, open_market, resize,
+  sell_first_taste, shelved, takings,
 }
 
 with test_tabs
@@ -239,6 +239,21 @@ test "End the day shelves its candy, keeps its takings and hangs the order over 
   expect shelved(tab) == 2 and tab.count(css(".jar .sold")) == 1
   tab.click("Orders")
   expect tab.texts(css(".best")) == ["Best takings: 18 coins, on day 62."]
+}
+
+test "a refused number asks nothing, and one with leading zeros asks and then opens its day" {
+  set_time_limit(2m)
+  tab = open_after_sale()
+  tab.click("Orders")
+  tab.type("Day number", "0")
+  tab.press("enter")
+  expect tab.has_text(css(".book [role=alert]"), "from 1 to 9999") and tab.count(question) == 0
+  tab.type("Day number", "007")
+  tab.press("enter")
+  expect tab.has_text(question, "day 62") and tab.has_text(question, "18 coins")
+  tab.click("End the day")
+  expect tab.texts(css(".stall h2")) == ["Day 7"] and takings(tab) == 0
+  expect clocks(tab) == ["4:00", "1:00", "1:25", "2:15"] and shelved(tab) == 1
 }
 
 test "a second tap on Orders, on a phone, doesn't end the day" {

@@ -153,6 +153,11 @@ test "stars that are only in the book's text are read, and can be bettered" {
   expect standing(tab) == ["River Pebbles", "Order book 6 of 24 stars"]
 }
 
+test "with a star for every order, the game opens on free play" {
+  tab = open_with_stars(List.filled(8, 1))
+  expect standing(tab) == ["Rose special", "Order book 8 of 24 stars"]
+}
+
 test "stars that are earned while storage is full are saved once it isn't, if their stick is" {
   set_time_limit(2m)
   tab = open_kitchen()

@@ -81,6 +81,40 @@ test "eating takes just that stick off the shelf, and can be undone" {
   expect tab.texts(css("dialog dd")) == oldest
 }
 
+fn expect_undo_to_run_out(tab: BrowserTab) {
+  wait(9s)
+  expect tab.is_visible("Undo")
+  wait(2s)
+  expect not tab.is_visible("Undo")
+}
+
+test "an eaten stick's Undo lasts ten seconds, and then only its stars are left" {
+  set_time_limit(2m)
+  tab = open_kitchen()
+  grow_first_taste(tab)
+  wait(9s)
+  tab.click("Serve it")
+  expect tab.name_of(css("dialog .stars")) == "2 stars" and tab.texts(css("dialog dd"))[3] == "0:27"
+  tab.press("escape")
+  expect tab.texts(css(".ticket h2")) == ["Hoarfrost"]
+  tab.click(css(".jar"))
+  tab.click("Eat it")
+  expect_undo_to_run_out(tab)
+  tab.reload()
+  wait(0.5s)
+  tab.click("Orders")
+  expect shelved(tab) == 0 and tab.texts(css(".book h2")) == ["Order book 2 of 24 stars"]
+}
+
+test "Start over's Undo lasts ten seconds, and then the old string is gone" {
+  set_time_limit(2m)
+  tab = open_kitchen()
+  dip_for(tab, 3s)
+  tab.click("Start over")
+  expect_undo_to_run_out(tab)
+  expect shelved(tab) == 0 and tab.is_visible("★ Time 0:00 of 0:25")
+}
+
 test "two tabs share one shelf" {
   (first, second) = (open_kitchen(), open_kitchen())
   shelve_unfinished(first)

@@ -1,7 +1,7 @@
 import test_tabs { BrowserTab, css, role, wait }
 import ./helpers {
   choose, clocks, customers, dip_for, go_to_market, grow_first_taste, is_at_market, ledger,
-  open_kitchen, open_market, shelved,
+  open_after_sale, open_kitchen, open_market, shelved, takings,
 }
 
 with test_tabs
@@ -64,6 +64,32 @@ test "no clock moves before the first press, however short, or while Orders is o
   expect clocks(tab) == ["3:58", "0:58", "1:23", "1:33"]
   wait(1.2s)
   expect clocks(tab) == ["3:57", "0:57", "1:22", "1:32"]
+}
+
+test "the day's clocks wait while a stick is looked at" {
+  set_time_limit(2m)
+  tab = open_after_sale()
+  tab.click(css(".jar"))
+  wait(10s)
+  tab.click("Put it back")
+  expect clocks(tab) == ["3:36", "0:55", "0:41", "1:11"]
+  wait(1.2s)
+  expect clocks(tab) == ["3:35", "0:54", "0:40", "1:10"]
+}
+
+test "eating a sold stick costs no takings, and its Undo doesn't end the day" {
+  set_time_limit(2m)
+  tab = open_after_sale()
+  tab.click(css(".jar"))
+  tab.click("Eat it")
+  expect tab.is_visible("Crunch. You ate the First Taste.")
+  expect shelved(tab) == 0 and takings(tab) == 18
+  tab.click("Undo")
+  expect tab.texts(css(".jar .sold")) == ["Day 62 18"]
+  expect clocks(tab) == ["3:36", "0:55", "0:41", "1:11"] and takings(tab) == 18
+  tab.click("Orders")
+  expect tab.texts(css(".book h2, .best"))
+    == ["Order book 0 of 24 stars", "Best takings: 18 coins, on day 62."]
 }
 
 test "taking another job from Orders ends the day, and shelves its candy unsold, just once" {

@@ -11,6 +11,15 @@ test "the sound stays off after a reload" {
   expect tab.attribute("Sound", "aria-pressed") == "false"
 }
 
+test "the microscope stays on after a reload, and so does the sound" {
+  tab = open_kitchen()
+  expect tab.attribute("Show the grains", "aria-pressed") == "false"
+  tab.click("Show the grains")
+  tab.reload()
+  expect tab.attribute("Show the grains", "aria-pressed") == "true"
+  expect tab.attribute("Sound", "aria-pressed") == "true"
+}
+
 test "after a click on a toggle, Space dips and doesn't press it again" {
   tab = open_kitchen()
   tab.click("Sound")
