@@ -4,7 +4,9 @@ import widgets/shortcuts
 import widgets/toasts
 import widgets/tooltips
 import ./gauges { Ledger, Thermometer }
+import ./grips
 import ./kitchen
+import ./market
 import ./order_book { OrderBook }
 import ./rules/customer { Line }
 import ./shelf { Shelf }
@@ -14,6 +16,7 @@ import ./sound
 import ./speaker { BrowserSpeaker, Speaker }
 import ./stage { DipButton, Stage }
 import ./stall { Stall }
+import ./stove
 import ./summary { Summary }
 import ./ticket { Ticket }
 import ./toggles { Toggles }
@@ -24,21 +27,23 @@ claim never uses Speaker.play except [sound.play]
 
 // No choice of a job or of a day ends a day that has started, unless the player says so.
 spec fn may_end_day() -> Bool {
-  kitchen.day_under_way returned none or dialog.confirm returned true
+  market.day_under_way returned none or dialog.confirm returned true
 }
 
 claim before shop.take_on(_) { may_end_day() }
 claim before shop.go_to_market(_) { may_end_day() }
 
-// The rest of these are Start over, the ticket's button, an Undo and 0:00, and none is in the book.
-claim never uses kitchen.end_day except [
+// The rest of these are the ticket's button, an Undo and 0:00, and none is in the book.
+claim never uses market.end_day except [
   shop.take_on,
   shop.go_to_market,
-  kitchen.start_over,
   shop.shelve,
   shop.offer_undo,
   shop.close_market,
 ]
+
+// Nor can a day be replaced without being ended.
+claim never uses market.open_day except [shop.go_to_market]
 
 type Shortcut = snap | sell(Line)
 
@@ -47,7 +52,7 @@ live sell_keys = Line.all.map(line => {
 })
 
 live commands = [shortcuts.Command { id: Shortcut.snap, label: "Snap", keys: "x" }]
-  + if kitchen.day is none { [] } else { @sell_keys }
+  + if market.day is none { [] } else { @sell_keys }
 
 var listener = shortcuts.Listener()
 
@@ -62,14 +67,14 @@ fn press_key(event: KeyEvent) {
 
   if event.key != " " { return }
   event.prevent_default()
-  kitchen.hold(:key(event.code))
+  grips.hold(:key(event.code))
 }
 
 // A key comes up wherever the focus has gone, which may be a notice that's outside this markup.
 fn hear_keys_come_up() {
   window.on_keyup(event => {
-    if event.key == " " and kitchen.is_held_down { event.prevent_default() }
-    kitchen.let_go(:key(event.code))
+    if event.key == " " and grips.is_held_down { event.prevent_default() }
+    grips.let_go(:key(event.code))
   }, capture: true)
 }
 
@@ -81,7 +86,7 @@ view Page() {
         <h1><small>"Dipping for "</small>"Rock Candy"</h1>
         <Toggles/>
       </header>
-      if kitchen.day is some(day) { <Stall day={day}/> } else { <Ticket/> }
+      if market.day is some(day) { <Stall day={day}/> } else { <Ticket/> }
       <Ledger/>
     </div>
     <div class="side right">
@@ -108,7 +113,7 @@ view OpenDialog() {
       <button class="primary" autofocus on.click={shop.close()}>
         if stick.order is none {
           "Back to the stove"
-        } else if kitchen.job is :order(_) {
+        } else if stove.job is :order(_) {
           "Next order"
         } else {
           "All filled! Play freely"

@@ -1,28 +1,28 @@
 // The readings that the player steers by.
 import browser
-import ./kitchen
 import ./picture/forecast
 import ./rules/advice
 import ./rules/sugar { total_grains }
+import ./stove
 
 fn animate(canvas: HTMLCanvasElement) {
   pen = canvas.get_context("2d") else return
   loop {
     _ = await Window.next_frame()
-    forecast.draw_forecast(pen, kitchen.motion.seconds, kitchen.batch.balance())
+    forecast.draw_forecast(pen, stove.motion.seconds, stove.batch.balance())
   }
 }
 
 pub view Thermometer() {
-  live zone = kitchen.batch.zone()
+  live zone = stove.batch.zone()
 
   <div class="reading">
     <strong class="zone" data-zone={@zone.name}>
-      "{kitchen.batch.temperature().to_fixed(0)} °C, {@zone.name}"
+      "{stove.batch.temperature().to_fixed(0)} °C, {@zone.name}"
     </strong>
     <label class="soak">
       <span>"String heat"</span>
-      <meter low="0.6" high="0.95" optimum="0" value={kitchen.batch.soak_share()}></meter>
+      <meter low="0.6" high="0.95" optimum="0" value={stove.batch.soak_share()}></meter>
     </label>
   </div>
   <canvas
@@ -31,15 +31,15 @@ pub view Thermometer() {
     aria-label="The temperature to come"
     on.mount={await animate(element)}
   ></canvas>
-  <p class="advice" class.urgent={kitchen.batch.is_slipping()} role="status">
-    {advice.advice_on(kitchen.batch, is_filled: kitchen.is_filled)}
+  <p class="advice" class.urgent={stove.batch.is_slipping()} role="status">
+    {advice.advice_on(stove.batch, is_filled: stove.is_filled)}
   </p>
 }
 
 pub view Ledger() {
-  live dissolved = kitchen.batch.sugar.dissolved
-  live on_string = kitchen.batch.sugar.on_string()
-  live fallen = kitchen.batch.sugar.fallen
+  live dissolved = stove.batch.sugar.dissolved
+  live on_string = stove.batch.sugar.on_string()
+  live fallen = stove.batch.sugar.fallen
 
   <section class="ledger" aria-label="Where the sugar is">
     <h2>"Always {total_grains.with_commas()} grains of sugar"</h2>

@@ -1,12 +1,12 @@
 // The market, every order with the most stars that it has earned, and the flavors for free play.
 import icons { Icon }
-import ./kitchen
 import ./modal { Modal }
 import ./rules/customer { last_day, read_day_number }
 import ./rules/order { Flavor, Order }
 import ./saved
 import ./shop
 import ./stars { StarRow }
+import ./stove
 import ./words
 
 pub view OrderBook() {
@@ -68,7 +68,7 @@ view MarketOffer() {
 view OrderButton(order: Order) {
   <button
     class="plain order"
-    aria-current={kitchen.job == :order(order)}
+    aria-current={stove.job == :order(order)}
     on.click={shop.choose(:job(:order(order)))}
   >
     <Swatch flavor={order.flavor}/>

@@ -1,13 +1,16 @@
 // What the player does between dips, and the dialog that's open for it.
 import widgets/dialog as dialogs
 import widgets/toasts
-import ./kitchen { Work }
+import ./game_loop
+import ./kitchen
+import ./market
 import ./rules/customer { DayNumber, last_day }
 import ./rules/day { Day }
 import ./rules/progress { Job }
 import ./rules/stick { Stick }
 import ./saved
 import ./sound
+import ./stove { Work }
 import ./words
 
 pub type Dialog = order_book | served(Stick) | inspecting(key: Text, stick: Stick) | summary(Day)
@@ -16,21 +19,21 @@ pub var dialog: Dialog? = none
 
 pub fn open(dialog: Dialog) {
   @dialog = dialog
-  kitchen.pause()
+  game_loop.pause()
 }
 
 pub fn close() {
   @dialog = none
-  kitchen.resume()
+  game_loop.resume()
 }
 
 // Moves the string's candy to the shelf, and hangs a new string. That's for the next order if this
 // one has been filled.
 pub fn shelve() {
-  stick = Stick.of(kitchen.batch, kitchen.job.as_order(), kitchen.job.flavor(), Clock.now())
+  stick = Stick.of(stove.batch, stove.job.as_order(), stove.job.flavor(), Clock.now())
   saved.add_stick(stick)
   sound.fanfare(stick.stars)
-  _ = kitchen.start(if stick.order is none { kitchen.job } else { saved.progress.next_job() })
+  _ = kitchen.change_job(if stick.order is none { stove.job } else { saved.progress.next_job() })
   open(:served(stick))
 }
 
@@ -40,7 +43,7 @@ pub type Choice = job(Job) | market(DayNumber?)
 pub action choose(choice: Choice) {
   skip if running
 
-  if kitchen.day_under_way() is some(day) and not await ask_to_end(day) {
+  if market.day_under_way() is some(day) and not await ask_to_end(day) {
     close()
     return
   }
@@ -63,20 +66,20 @@ fn ask_to_end(day: Day) -> Bool {
   )
 }
 
-fn take_on(job: Job) { offer_undo(kitchen.start(job)) }
+fn take_on(job: Job) { offer_undo(kitchen.change_job(job)) }
 
 // A day that's given no number has one drawn.
 fn go_to_market(number: DayNumber?) {
-  offer_undo(kitchen.start_day(number else (1 + Random.below(last_day))))
+  offer_undo(kitchen.change_to_market(number else (1 + Random.below(last_day))))
 }
 
-pub fn start_over() { offer_undo(kitchen.start_over()) }
+pub fn start_over() { offer_undo(kitchen.replace_string()) }
 
 task close_market {
-  run while kitchen.is_closing_time
+  run while market.is_closing_time
 
-  day = copy kitchen.day else return
-  _ = kitchen.start(kitchen.job)
+  day = copy market.day else return
+  _ = kitchen.change_job(stove.job)
   sound.fanfare(0)
   open(:summary(day))
 }
@@ -89,10 +92,10 @@ action offer_undo(taken_off: Work?) {
   var rinsed = taken_off
   while rinsed is some(work) {
     if not await toasts.show_with_button("The old string was rinsed off.", "Undo") { return }
-    rinsed = kitchen.hang(work)
+    rinsed = kitchen.undo(work)
 
     // If that ended the day, there's nothing left to ask about.
-    if kitchen.day is none { choose.stop() }
+    if market.day is none { choose.stop() }
   }
 }
 

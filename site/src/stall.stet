@@ -2,10 +2,12 @@
 import ./coins { Coins }
 import ./face { Face, Mood }
 import ./kitchen
+import ./market
 import ./rules/batch { ticks_a_second }
 import ./rules/customer { Line }
 import ./rules/day { Day }
 import ./rules/texture { tiny_below }
+import ./stove
 import ./ticket { JobButtons, Sizes, Wishes }
 import ./words
 
@@ -17,7 +19,7 @@ pub view Stall(day: Day) {
 
   <section class="stall light" aria-label="The market stall">
     <header>
-      <h2>"Day {day.number} " <small>{kitchen.job.flavor().label}</small></h2>
+      <h2>"Day {day.number} " <small>{stove.job.flavor().label}</small></h2>
       <b
         class="clock"
         class.urgent={day.ticks_left <= last_moments}
@@ -32,7 +34,7 @@ pub view Stall(day: Day) {
       <Front day={day} line={line} is_chosen={line == @chosen} on.choose={@chosen = line}/>
     }
     <footer>
-      <small class="bonus" class.lost={kitchen.batch.worst_drop >= tiny_below}>
+      <small class="bonus" class.lost={stove.batch.worst_drop >= tiny_below}>
         "Drop only tiny ones for a tip"
       </small>
       <JobButtons/>
@@ -58,7 +60,7 @@ view Till(day: Day) {
 view Front(day: Day, line: Line, is_chosen: Bool, on.choose) {
   live turn = day.turn(line)
   live customer = day.customer(line)
-  live would_buy = kitchen.buyers.has(line)
+  live would_buy = market.buyers.has(line)
   live is_leaving = @turn.ticks_left <= last_moments
   live mood = if @would_buy { Mood.delighted } else if @is_leaving { :impatient } else { :hopeful }
 

@@ -7,6 +7,7 @@ import ./rules/order { Flavor, Measure, Order, Wish, amount_of, wishes_of }
 import ./rules/recipe { Cook }
 import ./rules/texture { large_from, tiny_below }
 import ./shop
+import ./stove
 import ./words
 
 const sample_ticks_a_frame = 5
@@ -26,7 +27,7 @@ fn grow_sample(canvas: HTMLCanvasElement, order: Order) {
 
 pub view Ticket() {
   <section class="ticket light" aria-label="The order">
-    match kitchen.job {
+    match stove.job {
       :order(order) => <Request key={order} order={order}/>
       :free(flavor) => <FreePlay flavor={flavor}/>
     }
@@ -35,15 +36,15 @@ pub view Ticket() {
 }
 
 view Buttons() {
-  live is_free = kitchen.job is :free(_)
+  live is_free = stove.job is :free(_)
 
   <footer>
     <button
-      class.primary={kitchen.is_filled or (@is_free and kitchen.has_candy)}
-      disabled={not kitchen.has_candy}
+      class.primary={stove.is_filled or (@is_free and stove.has_candy)}
+      disabled={not stove.has_candy}
       on.click={shop.shelve()}
     >
-      if kitchen.is_filled {
+      if stove.is_filled {
         "Serve it"
       } else if @is_free {
         "Shelve it"
@@ -91,7 +92,7 @@ view FreePlay(flavor: Flavor) {
   </header>
   <ul class="wishes">
     for measure in [Measure.grains, :tiny, :large, :biggest] {
-      <li>{words.label_of(measure)} <b>{amount_of(measure, kitchen.texture).with_commas()}</b></li>
+      <li>{words.label_of(measure)} <b>{amount_of(measure, stove.texture).with_commas()}</b></li>
     }
   </ul>
   <Sizes/>
@@ -114,10 +115,10 @@ view Request(order: Order) {
   <Sizes/>
   <p class="tip"><Icon name={icons.lightbulb}/>{words.tip_for(order)}</p>
   <ul class="bonuses" aria-label="Extra stars">
-    <li class.lost={kitchen.batch.seconds() > order.par}>
-      "★ Time {words.minutes_and_seconds(kitchen.batch.seconds())} of {words.minutes_and_seconds(order.par)}"
+    <li class.lost={stove.batch.seconds() > order.par}>
+      "★ Time {words.minutes_and_seconds(stove.batch.seconds())} of {words.minutes_and_seconds(order.par)}"
     </li>
-    <li class.lost={kitchen.batch.worst_drop >= tiny_below}>"★ Drop only tiny ones"</li>
+    <li class.lost={stove.batch.worst_drop >= tiny_below}>"★ Drop only tiny ones"</li>
   </ul>
 }
 
@@ -128,13 +129,13 @@ pub view Wishes(wishes: List<Wish>) {
 }
 
 view WishRow(wish: Wish) {
-  live is_met = wish.is_met(kitchen.texture)
+  live is_met = wish.is_met(stove.texture)
 
   <li class.met={@is_met}>
     <span class="mark" role="img" aria-label={if @is_met { "Met" } else { "Not met" }}>
       <Icon name={if @is_met { icons.circle_check } else { icons.circle_dashed }}/>
     </span>
     <span>{words.label_of(wish.measure())} " " <small>{words.target_of(wish)}</small></span>
-    <b>{words.progress_of(wish, kitchen.texture)}</b>
+    <b>{words.progress_of(wish, stove.texture)}</b>
   </li>
 }
