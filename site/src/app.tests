@@ -1,7 +1,7 @@
-import test_tabs { BoundingBox, BrowserTab, css, open_blank_tab, role, wait }
+import test_tabs { BoundingBox, BrowserTab, css, role, wait }
 import ./helpers {
-  choose, dip, dip_for, expect_in_view, is_inside, resize, go_to_market, grow_first_taste, ledger,
-  open_kitchen, stage,
+  choose, dip, dip_for, expect_in_view, grow_first_taste, is_inside, ledger, open_kitchen,
+  open_market, resize, stage,
 }
 
 with test_tabs
@@ -12,8 +12,7 @@ test "the order and the button are both in view, on a phone, a tablet and a smal
     each((375, 553), (360, 720), (820, 1100), (844, 700), (900, 700), (1024, 577), (1366, 640))
   tab = open_kitchen()
   tab.resize(width, height)
-  tab.click("Orders")
-  tab.click(css("dialog button", showing: "Chandelier"))
+  choose(tab, "Chandelier")
   expect not tab.overflows_horizontally(css("html"))
     and not tab.overflows_horizontally(css(".ticket"))
   expect is_inside(tab.bounding_box("Sound"), tab.bounding_box(css(".masthead")))
@@ -34,8 +33,7 @@ test "on a phone on its side, or in a short window, the whole game is in view wi
   dip_for(tab, 1s)
   tab.click("Shelve it unfinished")
   tab.press("escape")
-  tab.click("Orders")
-  tab.click(css("dialog button", showing: "Chandelier"))  // It has the most wishes.
+  choose(tab, "Chandelier")  // It has the most wishes.
   for (width, height) in sideways_phones[..] + [(1024, 481), (1024, 576), (1366, 640)] {
     window = resize(tab, width, height)
     expect_in_view(tab, window, ".masthead", ["h1", "button"])
@@ -75,8 +73,7 @@ test "in any window from 320 by 540, all that's needed to fill an order is in vi
   set_time_limit(3m)
   width = each(320, 390, 545, 577, 720, 832, 833, 960)
   tab = open_kitchen()
-  tab.click("Orders")
-  tab.click(css("dialog button", showing: "Chandelier"))
+  choose(tab, "Chandelier")
   for height in [540, 576, 577, 640, 704, 705, 736, 737, 768, 769, 900] {
     window = resize(tab, width, height)
     expect_in_view(tab, window, ".ticket", ["h2", ".wishes li", ".bonuses li", "button"])
@@ -107,10 +104,7 @@ const tight_windows = [
 
 test "Snap is in view on every kind of ticket, and clear of the dip button and of an Undo" {
   set_time_limit(3m)
-  tab = open_blank_tab()
-  if each(false, true) { tab.add_touch_screen() }
-  tab.visit("/")
-  tab.set_frame_rate(5)
+  tab = open_kitchen(has_touch: each(false, true))
   tab.resize(320, 540)
   dip_for(tab, 0.6s)
   choose(tab, each("Hoarfrost", "Chandelier", "Lime"))
@@ -124,12 +118,7 @@ test "Snap is in view on every kind of ticket, and clear of the dip button and o
 
 // This day has the longest names and the most wishes. Two Undos are up.
 fn open_busy_market(has_touch: Bool) -> BrowserTab {
-  tab = open_blank_tab()
-  if has_touch { tab.add_touch_screen() }
-  tab.visit("/")
-  tab.set_frame_rate(5)
-  tab.resize(320, 540)
-  go_to_market(tab, "9855")
+  tab = open_market("9855", has_touch: has_touch)
   tab.click("Show the wishes of line 3")
   for _ in 0..2 {
     dip_for(tab, 0.6s)

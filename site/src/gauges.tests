@@ -1,5 +1,5 @@
 import test_tabs { BrowserTab, css, role, wait }
-import ./helpers { dip_for, grow_first_taste, ledger, open_kitchen }
+import ./helpers { dip_for, grow_first_taste, grow_one_swing, ledger, open_kitchen }
 
 with test_tabs
 
@@ -29,8 +29,7 @@ test "the advice doesn't say to dip while the order is filled" {
 test "the ledger follows the sugar from the syrup to the string to the bottom, and always adds up" {
   set_time_limit(2m)
   tab = open_kitchen()
-  dip_for(tab, 6.5s)
-  wait(6.5s)
+  grow_one_swing(tab)
   dip_for(tab, 5.5s)
   wait(1.5s)
   grown = ledger(tab)

@@ -1,13 +1,33 @@
-import test_tabs { BoundingBox, BrowserTab, css, open_tab, wait }
+import test_tabs { BoundingBox, BrowserTab, css, open_blank_tab, wait }
+import ./rules/order { Order }
 
 pub const stage = css("canvas.stage")
 pub const dip = "Hold to dip"
 
 // The stove ticks at its own rate, so a few frames a second play the same game.
-pub fn open_kitchen() -> BrowserTab {
-  tab = open_tab("/")
-  tab.set_frame_rate(5)
+const frame_rate = 5
+
+// Any stars are saved beforehand, as the book's text alone.
+pub fn open_kitchen(has_touch: Bool = false, stars: [Int] = []) -> BrowserTab {
+  tab = open_blank_tab()
+  if has_touch { tab.add_touch_screen() }
+  if not stars.is_empty() { tab.store(:local, "progress", book_text(stars)) }
+  tab.visit("/")
+  tab.set_frame_rate(frame_rate)
   tab
+}
+
+// What's saved for a book that has these stars, from its first order on.
+pub fn book_text(stars: [Int]) -> Text {
+  entries = List.filled_by(stars.size, i => "[\"{Order.all[i].name}\",{stars[i]}]")
+  "\{\"best\":[{entries.join(",")}]}"
+}
+
+// Reloads the page, and gives it time to read the shelf.
+pub fn reopen(tab: BrowserTab) {
+  tab.reload()
+  tab.set_frame_rate(frame_rate)
+  wait(0.5s)
 }
 
 pub fn is_dipped(tab: BrowserTab) -> Bool { tab.name_of(stage) == "A string in a pot of syrup" }
@@ -16,6 +36,12 @@ pub fn dip_for(tab: BrowserTab, time: Duration) {
   tab.key_down("space")
   wait(time)
   tab.key_up("space")
+}
+
+// Dips through a cool spell, and waits out the warm one that follows.
+pub fn grow_one_swing(tab: BrowserTab) {
+  dip_for(tab, 6.5s)
+  wait(6.5s)
 }
 
 // The number that a text such as "1,204 / 1,000" starts with.
@@ -31,11 +57,12 @@ pub fn ledger(tab: BrowserTab) -> List<Int> {
 
 // Dips through the first two cool spells, which is enough for the first order.
 pub fn grow_first_taste(tab: BrowserTab) {
-  dip_for(tab, 6.5s)
-  wait(6.5s)
+  grow_one_swing(tab)
   dip_for(tab, 4s)
   wait(1s)
 }
+
+pub fn ticket_title(tab: BrowserTab) -> Text { tab.texts(css(".ticket h2"))[0] }
 
 pub fn shelved(tab: BrowserTab) -> Int { tab.count(css(".jar")) }
 
@@ -66,8 +93,8 @@ pub fn candy_at_bottom(tab: BrowserTab, left: F64 = 540.0) -> Int {
 pub fn takings(tab: BrowserTab) -> Int { leading_number(tab.texts(css(".takings .coins"))[0]) }
 
 // Opens a day in a small window, whose picture is quicker to draw.
-pub fn open_market(day: Str) -> BrowserTab {
-  tab = open_kitchen()
+pub fn open_market(day: Str, has_touch: Bool = false) -> BrowserTab {
+  tab = open_kitchen(has_touch: has_touch)
   tab.resize(320, 540)
   go_to_market(tab, day)
   tab
@@ -75,8 +102,7 @@ pub fn open_market(day: Str) -> BrowserTab {
 
 // Grows big crystals and drops them, and then grows a little more in the next cool spell.
 pub fn litter_the_pot(tab: BrowserTab) {
-  dip_for(tab, 6.5s)
-  wait(6.5s)
+  grow_one_swing(tab)
   dip_for(tab, 9s)
   wait(3.5s)
   dip_for(tab, 1s)
@@ -84,8 +110,7 @@ pub fn litter_the_pot(tab: BrowserTab) {
 
 // Grows enough for any First Taste, in two whole swings of the stove.
 pub fn grow_for_sale(tab: BrowserTab) {
-  dip_for(tab, 6.5s)
-  wait(6.5s)
+  grow_one_swing(tab)
   dip_for(tab, 5s)
   wait(6s)
 }
@@ -139,8 +164,7 @@ pub fn resize(tab: BrowserTab, width: Int, height: Int) -> BoundingBox {
 
 // Leaves a lifted string over cool syrup, with plenty of tiny crystals and just one large one.
 pub fn spoil_a_hoarfrost(tab: BrowserTab) {
-  dip_for(tab, 6.5s)
-  wait(6.5s)
+  grow_one_swing(tab)
   dip_for(tab, 5s)
   wait(0.8s)
 }

@@ -2,8 +2,8 @@ import random
 import test_tabs { BrowserTab, becomes_true, css, role, wait }
 import ./helpers {
   candy_at_bottom, choose, clocks, customers, dip, dip_for, go_to_market, grow_and_rinse,
-  grow_for_sale, is_at_market, is_dipped, leading_number, ledger, litter_the_pot, open_kitchen,
-  open_market, shelved, spoil_a_hoarfrost, takings,
+  grow_for_sale, grow_one_swing, is_at_market, is_dipped, leading_number, ledger, litter_the_pot,
+  open_kitchen, open_market, reopen, shelved, spoil_a_hoarfrost, takings,
 }
 
 with test_tabs
@@ -82,8 +82,7 @@ test "a string that suits two customers is sold once, and is kept with its day a
   wait(1.2s)
   expect clocks(tab)[1] < before[1]
 
-  tab.reload()
-  wait(0.5s)
+  reopen(tab)
   expect tab.texts(css(".jar .sold")) == ["Day 62 72"]
   tab.click(role(:button, "River Pebbles"))
   expect tab.texts(css("dialog .sold")) == ["Sold on market day 62 for 72 coins."]
@@ -138,8 +137,7 @@ test "a string that dropped a big crystal earns no tip, but the next one over th
 test "a string that's had back by an Undo can be sold, after another has been" {
   set_time_limit(2m)
   tab = open_market("32")  // It opens with two small First Tastes.
-  dip_for(tab, 6.5s)
-  wait(6.5s)
+  grow_one_swing(tab)
   dip_for(tab, 0.6s)
   tab.click("Start over")
   dip_for(tab, 5.4s)
@@ -154,8 +152,7 @@ test "a string that's had back by an Undo can be sold, after another has been" {
 test "one finger can sell, and choose a customer, while another holds the string down" {
   set_time_limit(2m)
   tab = open_market("32")
-  dip_for(tab, 6.5s)
-  wait(6.5s)
+  grow_one_swing(tab)
   tab.finger_down(dip, 20.0, 20.0)
   wait(4s)
   tab.finger_down("Sell to line 1", 10.0, 10.0, finger: 2)

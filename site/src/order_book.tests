@@ -1,21 +1,11 @@
-import test_tabs { BrowserTab, css, open_blank_tab, role, wait }
+import test_tabs { BrowserTab, css, role, wait }
 import ./helpers {
   choose, clocks, dip, dip_for, expect_in_view, go_to_market, grow_first_taste, is_at_market,
-  is_dipped, is_inside, ledger, open_after_sale, open_kitchen, open_market, resize,
-  sell_first_taste, shelved, takings,
+  is_dipped, is_inside, ledger, open_after_sale, open_kitchen, open_market, resize, shelved,
+  takings, ticket_title,
 }
 
 with test_tabs
-
-fn job(tab: BrowserTab) -> Text { tab.texts(css(".ticket h2"))[0] }
-
-fn open_with_progress(progress: Str) -> BrowserTab {
-  tab = open_blank_tab()
-  tab.store(:local, "progress", progress)
-  tab.visit("/")
-  tab.set_frame_rate(5)
-  tab
-}
 
 test "serving moves on to the next order, and its stars outlast the stick and a reload" {
   set_time_limit(2m)
@@ -23,12 +13,12 @@ test "serving moves on to the next order, and its stars outlast the stick and a 
   grow_first_taste(tab)
   tab.click("Serve it")
   tab.click("Next order")
-  expect job(tab) == "Hoarfrost" and ledger(tab)[1] < 150
+  expect ticket_title(tab) == "Hoarfrost" and ledger(tab)[1] < 150
   tab.click(css(".jar"))
   tab.click("Eat it")
   wait(1s)
   tab.reload()
-  expect job(tab) == "Hoarfrost" and shelved(tab) == 0
+  expect ticket_title(tab) == "Hoarfrost" and shelved(tab) == 0
   tab.click("Orders")
   expect tab.texts(css("dialog h2")) == ["Order book 3 of 24 stars"]
   expect tab.name_of(css("li:first-child .stars")) == "3 stars"
@@ -65,7 +55,7 @@ test "a string that's thrown away by mistake can be had back" {
   if each(true, false) { tab.click("Start over") } else { choose(tab, "Boulders") }
   expect ledger(tab)[1] < 150 < grown[1]
   tab.click("Undo")
-  expect ledger(tab) == grown and job(tab) == "First Taste"
+  expect ledger(tab) == grown and ticket_title(tab) == "First Taste"
 }
 
 test "an Undo that's pressed once the new string has candy can be undone in turn" {
@@ -79,17 +69,17 @@ test "an Undo that's pressed once the new string has candy can be undone in turn
   wait(1s)
   second = ledger(tab)
   tab.click("Undo")
-  expect ledger(tab) == first and job(tab) == "First Taste" and second[1] > 500
+  expect ledger(tab) == first and ticket_title(tab) == "First Taste" and second[1] > 500
   expect tab.is_visible("Undo")
   wait(1s)
   tab.click("Undo")
-  expect ledger(tab) == second and job(tab) == "Boulders"
+  expect ledger(tab) == second and ticket_title(tab) == "Boulders"
 }
 
 test "free play shelves a stick in the chosen flavor" {
   tab = open_kitchen()
   choose(tab, "Lime")
-  expect job(tab) == "Lime special" and tab.is_disabled("Shelve it")
+  expect ticket_title(tab) == "Lime special" and tab.is_disabled("Shelve it")
   dip_for(tab, 3s)
   wait(1s)
   figures = tab.texts(css(".wishes b"))
@@ -101,17 +91,16 @@ test "free play shelves a stick in the chosen flavor" {
 
 test "filling the last open order leads to free play" {
   set_time_limit(2m)
-  others = Order.all[1..].map(order => "[\"{order.name}\",1]").join(",")
-  tab = open_with_progress("\{\"best\":[{others}]}")
+  tab = open_kitchen(stars: [0, 1, 1, 1, 1, 1, 1, 1])
   grow_first_taste(tab)
   tab.click("Serve it")
   tab.click("All filled! Play freely")
-  expect job(tab) == "Rose special"
+  expect ticket_title(tab) == "Rose special"
 }
 
 test "progress that can't be read starts the book again" {
   (stars, expected) = each((3, "Hoarfrost"), (99, "First Taste"))
-  expect job(open_with_progress("\{\"best\":[[\"first_taste\",{stars}]]}")) == expected
+  expect ticket_title(open_kitchen(stars: [stars])) == expected
 }
 
 table asked_for(order: Order) -> Str {
@@ -139,7 +128,7 @@ test "every ticket tells the player the limits that it's judged by" {
 test "filling an order again keeps the better of its two ratings" {
   set_time_limit(2m)
   (before, after) = each((3, "3 stars"), (1, "2 stars"))
-  tab = open_with_progress("\{\"best\":[[\"first_taste\",{before}]]}")
+  tab = open_kitchen(stars: [before])
   choose(tab, "First Taste")
   grow_first_taste(tab)
   wait(9s)
@@ -182,10 +171,7 @@ test "a Space that's still held when the order book is opened doesn't close it" 
 
 test "Close is at the top right of the order book, even on the narrowest phone" {
   set_time_limit(2m)
-  tab = open_blank_tab()
-  if each(false, true) { tab.add_touch_screen() }
-  tab.visit("/")
-  tab.set_frame_rate(5)
+  tab = open_kitchen(has_touch: each(false, true))
   tab.click("Orders")
   for width in [320, 340, 390, 960] {
     _ = resize(tab, width, 540)
@@ -208,9 +194,7 @@ fn state_of_day(tab: BrowserTab) -> List<Text> {
 
 test "the book asks before it ends a day, and Keep selling or Escape goes back to it as it was" {
   set_time_limit(3m)
-  tab = open_market("62")
-  sell_first_taste(tab)
-  expect clocks(tab) == ["3:36", "0:55", "0:41", "1:11"] and takings(tab) == 18
+  tab = open_after_sale()
   before = state_of_day(tab)
   for choice in ["Hoarfrost", "Lime", "Market day"] {
     for is_by_key in [false, true] {
@@ -229,12 +213,11 @@ test "the book asks before it ends a day, and Keep selling or Escape goes back t
 
 test "End the day shelves its candy, keeps its takings and hangs the order over a clean pot" {
   set_time_limit(2m)
-  tab = open_market("62")
-  sell_first_taste(tab)
+  tab = open_after_sale()
   dip_for(tab, 3s)
   choose(tab, "Hoarfrost")
   tab.click("End the day")
-  expect tab.count(css("dialog")) == 0 and job(tab) == "Hoarfrost"
+  expect tab.count(css("dialog")) == 0 and ticket_title(tab) == "Hoarfrost"
   expect ledger(tab)[1] < 150 and ledger(tab)[2] == 0
   expect shelved(tab) == 2 and tab.count(css(".jar .sold")) == 1
   tab.click("Orders")
@@ -304,15 +287,12 @@ test "a day that has had no press ends with no question" {
   go_to_market(tab, "7")
   expect tab.count(css("dialog")) == 0 and tab.texts(css(".stall h2"))[0].starts_with("Day 7")
   choose(tab, "Hoarfrost")
-  expect tab.count(css("dialog")) == 0 and job(tab) == "Hoarfrost"
+  expect tab.count(css("dialog")) == 0 and ticket_title(tab) == "Hoarfrost"
 }
 
 test "the question and its buttons are in view on the smallest phones, and clear of an Undo" {
   set_time_limit(2m)
-  tab = open_blank_tab()
-  if each(false, true) { tab.add_touch_screen() }
-  tab.visit("/")
-  tab.set_frame_rate(5)
+  tab = open_kitchen(has_touch: each(false, true))
   go_to_market(tab, "9855")
   dip_for(tab, 0.6s)
   tab.click("Start over")
@@ -339,9 +319,9 @@ test "an Undo asks nothing, and the question goes if that has ended the day" {
   tab.click(css(".toast:first-child button", text: "Undo"))
   expect is_at_market(tab) and tab.count(question) == 1
   tab.click("Undo")
-  expect tab.count(question) == 0 and job(tab) == "First Taste"
+  expect tab.count(question) == 0 and ticket_title(tab) == "First Taste"
   tab.click(css("dialog button", showing: "Hoarfrost"))
-  expect tab.count(css("dialog")) == 0 and job(tab) == "Hoarfrost"
+  expect tab.count(css("dialog")) == 0 and ticket_title(tab) == "Hoarfrost"
 }
 
 test "a key that's still held doesn't answer the question" {

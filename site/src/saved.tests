@@ -1,7 +1,7 @@
 import random
-import test_tabs { BrowserTab, css, open_blank_tab, wait }
+import test_tabs { BrowserTab, css, wait }
 import ./helpers {
-  choose, dip_for, grow_first_taste, open_kitchen, open_market, sell_first_taste, shelved,
+  choose, dip_for, grow_first_taste, open_kitchen, open_market, reopen, sell_first_taste, shelved,
   store_stick, takings,
 }
 import ./rules/order { Order }
@@ -59,9 +59,7 @@ test "a best that can't be read counts as none" {
 // A browser that's killed can lose its latest texts, but keeps its files.
 fn crash_and_reopen(tab: BrowserTab, progress: Str? = none) {
   tab.store(:local, "progress", progress, is_heard: false)
-  tab.reload()
-  tab.set_frame_rate(5)
-  wait(0.5s)
+  reopen(tab)
 }
 
 // The ticket's title, and the book's.
@@ -96,7 +94,7 @@ test "through any run of sticks, meals and crashes, an order keeps the most star
   set_time_limit(5m)
   var rng = random.new(each(1..5))
   var most = List.filled_by(8, i => if i < 3 { rng.below(3) } else { 0 })
-  tab = open_with_stars(most)
+  tab = open_kitchen(stars: most)
   var texts: List<Text?> = [none]
   for _ in 0..16 {
     texts.push(tab.stored(:local, "progress"))
@@ -111,7 +109,7 @@ test "through any run of sticks, meals and crashes, an order keeps the most star
         tab.click(css("li:first-child > .jar"))
         tab.click("Eat it")
       }
-      :reload => crash_and_reopen(tab, progress: tab.stored(:local, "progress"))
+      :reload => reopen(tab)
       :crash => crash_and_reopen(tab, progress: texts[rng.below(texts.size)])
     }
 
@@ -124,19 +122,9 @@ test "through any run of sticks, meals and crashes, an order keeps the most star
   }
 }
 
-// Opens a game that has saved only the book's text, with these stars for each order.
-fn open_with_stars(stars: [Int]) -> BrowserTab {
-  entries = List.filled_by(stars.size, i => "[\"{Order.all[i].name}\",{stars[i]}]")
-  tab = open_blank_tab()
-  tab.store(:local, "progress", "\{\"best\":[{entries.join(",")}]}")
-  tab.visit("/")
-  tab.set_frame_rate(5)
-  tab
-}
-
 test "stars that are only in the book's text are read, and can be bettered" {
   set_time_limit(2m)
-  tab = open_with_stars([3, 2])
+  tab = open_kitchen(stars: [3, 2])
   expect standing(tab) == ["River Pebbles", "Order book 5 of 24 stars"]
   choose(tab, "Hoarfrost")
   wait(2.6s)
@@ -154,7 +142,7 @@ test "stars that are only in the book's text are read, and can be bettered" {
 }
 
 test "with a star for every order, the game opens on free play" {
-  tab = open_with_stars(List.filled(8, 1))
+  tab = open_kitchen(stars: List.filled(8, 1))
   expect standing(tab) == ["Rose special", "Order book 8 of 24 stars"]
 }
 

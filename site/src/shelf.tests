@@ -1,5 +1,5 @@
 import test_tabs { css, role, wait }
-import ./helpers { open_kitchen, store_stick }
+import ./helpers { book_text, open_kitchen, reopen, store_stick }
 import ./rules/order { Order }
 
 with test_tabs
@@ -9,8 +9,7 @@ test "the shelf has the newest stick first, and each shows its own figures" {
   store_stick(tab, "boulders", 2, [130, 1200, 4])
   store_stick(tab, "pebbles", 3, [50])
   store_stick(tab, "solitaire", 1, [600])
-  tab.reload()
-  wait(0.5s)
+  reopen(tab)
   names = List.filled_by(3, i => tab.name_of(css("li:nth-child({i + 1}) > .jar")))
   expect names == ["River Pebbles", "Boulders", "Solitaire"]
 
@@ -27,8 +26,7 @@ test "a damaged stick is left off the shelf, and the others are still there" {
   tab = open_kitchen()
   store_stick(tab, "boulders", 2, [-5])
   store_stick(tab, "pebbles", 3, [50])
-  tab.reload()
-  wait(0.5s)
+  reopen(tab)
   expect tab.texts(css(".shelf h2")) == ["Your shelf 1 stick"]
 }
 
@@ -37,19 +35,18 @@ test "each order has the best stars of the saved book and the shelf, and keeps t
   set_time_limit(2m)
   (round, is_readable) = (each(0, 1), each(true, false))
   tab = open_kitchen()
-  var entries = List<Text>(), expected = List<Text>()
+  var saved_stars = List<Int>(), expected = List<Text>()
   for i, order in Order.all {
     (in_book, on_stick) = (2 * round + i / 4, i % 4)
-    entries.push("[\"{order.name}\",{in_book}]")
+    saved_stars.push(in_book)
     if on_stick > 0 { store_stick(tab, order.name, 1 + i, [50], stars: on_stick) }
     expected.push(max(if is_readable { in_book } else { 0 }, on_stick).with_noun("star", "stars"))
   }
 
-  book = if is_readable { "\{\"best\":[{entries.join(",")}]}" } else { "\{" }
+  book = if is_readable { book_text(saved_stars) } else { "\{" }
   tab.store(:local, "progress", book, is_heard: false)
   for _ in 0..2 {
-    tab.reload()
-    wait(0.5s)
+    reopen(tab)
     tab.click("Orders")
     shown = List.filled_by(8, i => tab.name_of(css("dialog li:nth-child({i + 1}) .stars")))
     expect shown == expected

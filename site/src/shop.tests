@@ -1,6 +1,8 @@
 import random
 import test_tabs { BrowserTab, css, role, wait }
-import ./helpers { dip, dip_for, grow_first_taste, is_dipped, ledger, open_kitchen, shelved }
+import ./helpers {
+  choose, dip, dip_for, grow_first_taste, is_dipped, ledger, open_kitchen, reopen, shelved,
+}
 
 with test_tabs
 
@@ -100,8 +102,7 @@ test "an eaten stick's Undo lasts ten seconds, and then only its stars are left"
   tab.click(css(".jar"))
   tab.click("Eat it")
   expect_undo_to_run_out(tab)
-  tab.reload()
-  wait(0.5s)
+  reopen(tab)
   tab.click("Orders")
   expect shelved(tab) == 0 and tab.texts(css(".book h2")) == ["Order book 2 of 24 stars"]
 }
@@ -193,10 +194,7 @@ test "every string that's been dipped is on the stove, on the shelf or behind an
         if is_bare { strings += 1 }
       }
       :start_over => tab.click(role(:button, "Start over"))
-      :change_order => {
-        tab.click("Orders")
-        tab.click(css("dialog button", showing: "Boulders"))
-      }
+      :change_order => choose(tab, "Boulders")
       :shelve => if not is_bare {
         tab.click("Shelve it unfinished")
         tab.press("escape")
@@ -213,14 +211,12 @@ test "every string that's been dipped is on the stove, on the shelf or behind an
 test "the browser asks before a reload takes the candy on the stove, and at no other time" {
   set_time_limit(2m)
   tab = open_kitchen()
-  tab.reload()
-  tab.set_frame_rate(5)
+  reopen(tab)
   shelve_unfinished(tab)
   wait(1s)
-  tab.reload()
+  reopen(tab)
   expect tab.browser_messages().is_empty()
 
-  tab.set_frame_rate(5)
   dip_for(tab, 2s)
   if each(false, true) {
     tab.click(role(:button, "Start over"))

@@ -1,5 +1,7 @@
 import test_tabs { css, wait }
-import ./helpers { choose, dip, dip_for, open_kitchen, open_market, spoil_a_hoarfrost }
+import ./helpers {
+  choose, dip, dip_for, grow_one_swing, open_kitchen, open_market, spoil_a_hoarfrost,
+}
 
 // It wakes once it has refused this many times.
 shared type FakeSpeaker { refusals: Int = 0, asked: Int = 0 }
@@ -43,8 +45,7 @@ test "the till rings for a sale, and not for a key that sells nothing"
     with test_tabs, Speaker = FakeSpeaker {} {
   set_time_limit(2m)
   tab = open_market("32")
-  dip_for(tab, 6.5s)
-  wait(6.5s)
+  grow_one_swing(tab)
   dip_for(tab, 4s)
   heard = Speaker.play.calls.size
   tab.press("3")

@@ -1,6 +1,7 @@
 import test_tabs { BrowserTab, TestColor, css, role, wait }
 import ./helpers {
-  candy_at_bottom, dip, dip_for, is_dipped, ledger, open_kitchen, spoil_a_hoarfrost, stage,
+  candy_at_bottom, dip, dip_for, is_dipped, ledger, litter_the_pot, open_kitchen, spoil_a_hoarfrost,
+  stage,
 }
 
 with test_tabs
@@ -136,11 +137,7 @@ test "pieces that are dropped are drawn at the bottom of the pot" {
 test "undoing a fresh start brings back the pieces at the bottom too" {
   set_time_limit(2m)
   tab = open_kitchen()
-  dip_for(tab, 6.5s)
-  wait(6.5s)
-  dip_for(tab, 9s)
-  wait(3.5s)
-  dip_for(tab, 1s)
+  litter_the_pot(tab)
   tab.click("Start over")
   wait(0.4s)
   expect ledger(tab)[2] == 0 and candy_at_bottom(tab) == 0

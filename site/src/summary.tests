@@ -1,7 +1,7 @@
 import test_tabs { BrowserTab, becomes_true, css, role, wait }
 import ./helpers {
-  clocks, customers, dip_for, expect_in_view, grow_and_rinse, leading_number, resize, is_at_market,
-  ledger, open_market, stage, sell_first_taste, shelved, takings,
+  clocks, customers, dip_for, expect_in_view, grow_and_rinse, grow_one_swing, is_at_market,
+  leading_number, ledger, open_after_sale, open_market, resize, shelved, stage, takings,
 }
 
 with test_tabs
@@ -10,11 +10,9 @@ fn summary(tab: BrowserTab) -> List<Text> { tab.texts(css(".summary :is(h2, li, 
 
 test "at 0:00 the candy is shelved unsold, and a summary shows the day and offers it again" {
   set_time_limit(5m)
-  tab = open_market("62")
-  sell_first_taste(tab)
+  tab = open_after_sale()
   wait(192s)
-  dip_for(tab, 6.5s)
-  wait(6.5s)
+  grow_one_swing(tab)
   dip_for(tab, 5.5s)
   wait(5s)
   expect clocks(tab)[0] == "0:01" and tab.is_enabled("Sell to line 1")
@@ -153,9 +151,7 @@ fn let_go(tab: BrowserTab, by_finger: Bool) {
 
 test "dips that run on past 0:00 don't press Same day again, and a later press does" {
   set_time_limit(5m)
-  by_finger = each(false, true)
-  tab = open_market("62")
-  sell_first_taste(tab)
+  (by_finger, tab) = (each(false, true), open_after_sale())
   wait(214s)
   if by_finger { tab.resize(390, 664) } else { tab.resize(1280, 800) }
   wait_for_summary(tab)

@@ -1,5 +1,5 @@
 import test_tabs { css, role, wait }
-import ./helpers { choose, dip_for, ledger, open_kitchen }
+import ./helpers { choose, dip_for, grow_one_swing, ledger, open_kitchen }
 
 with test_tabs
 
@@ -32,8 +32,7 @@ test "the clock starts at the first dip, and its star is lost once the time is u
 test "dropping a big crystal loses the other star" {
   set_time_limit(2m)
   tab = open_kitchen()
-  dip_for(tab, 6.5s)
-  wait(6.5s)
+  grow_one_swing(tab)
   dip_for(tab, 6s)
   expect tab.count(css(".lost")) == 0
   dip_for(tab, 5s)
