@@ -79,10 +79,16 @@ pub fn go_to_market(tab: BrowserTab, day: Str) {
 
 pub fn is_at_market(tab: BrowserTab) -> Bool { tab.count(css(".stall")) == 1 }
 
+pub fn stall_title(tab: BrowserTab) -> Text { tab.texts(css(".stall h2"))[0] }
+
 // The day's clock, and then each customer's.
 pub fn clocks(tab: BrowserTab) -> List<Text> { tab.texts(css(".stall [role=timer]")) }
 
 pub fn customers(tab: BrowserTab) -> List<Text> { tab.texts(css(".customer h3")) }
+
+pub fn sellable(tab: BrowserTab) -> List<Int> {
+  [1, 2, 3].filter(line => tab.is_enabled("Sell to line {line}"))
+}
 
 // How many points along the bottom of the pot show candy, which is paler than any syrup.
 pub fn candy_at_bottom(tab: BrowserTab, left: F64 = 540.0) -> Int {

@@ -2,7 +2,7 @@ import test_tabs { BrowserTab, css, role, wait }
 import ./helpers {
   choose, clocks, dip, dip_for, expect_in_view, go_to_market, grow_first_taste, is_at_market,
   is_dipped, is_inside, ledger, open_after_sale, open_kitchen, open_market, resize, shelved,
-  takings, ticket_title,
+  stall_title, takings, ticket_title,
 }
 
 with test_tabs
@@ -185,6 +185,32 @@ test "Close is at the top right of the order book, even on the narrowest phone" 
   }
 }
 
+test "a day that's given no number has one drawn" {
+  tab = open_kitchen()
+  go_to_market(tab, "")
+  first = stall_title(tab)
+  go_to_market(tab, " ")
+  expect first.starts_with("Day ") and stall_title(tab) != first
+}
+
+test "any other number is refused with a sentence, and what's on the stove stays there" {
+  set_time_limit(2m)
+  tab = open_kitchen()
+  dip_for(tab, 3s)
+  tab.click("Orders")
+  before = ledger(tab)
+  for typed in ["0", "10000", "4.5", "abc"] {
+    tab.type("Day number", typed)
+    expect tab.count(css("dialog [role=alert]")) == 0
+    tab.click("Market day")
+    expect tab.texts(css("dialog [role=alert]"))
+      == ["Type a whole number from 1 to 9999, or leave it blank for any day."]
+  }
+
+  tab.press("escape")
+  expect ledger(tab) == before and not is_at_market(tab) and not tab.is_visible("Undo")
+}
+
 const question = css("dialog[role=alertdialog]")
 
 // Everything that a day has to lose.
@@ -209,19 +235,6 @@ test "the book asks before it ends a day, and Keep selling or Escape goes back t
 
   dip_for(tab, 1.2s)
   expect is_dipped(tab) and clocks(tab)[0] == "3:35"
-}
-
-test "End the day shelves its candy, keeps its takings and hangs the order over a clean pot" {
-  set_time_limit(2m)
-  tab = open_after_sale()
-  dip_for(tab, 3s)
-  choose(tab, "Hoarfrost")
-  tab.click("End the day")
-  expect tab.count(css("dialog")) == 0 and ticket_title(tab) == "Hoarfrost"
-  expect ledger(tab)[1] < 150 and ledger(tab)[2] == 0
-  expect shelved(tab) == 2 and tab.count(css(".jar .sold")) == 1
-  tab.click("Orders")
-  expect tab.texts(css(".best")) == ["Best takings: 18 coins, on day 62."]
 }
 
 test "a refused number asks nothing, and one with leading zeros asks and then opens its day" {

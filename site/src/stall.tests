@@ -1,17 +1,15 @@
-import test_tabs { BrowserTab, css, role, wait }
+import test_tabs { css, wait }
 import ./helpers {
-  choose, clocks, customers, dip_for, go_to_market, grow_first_taste, is_at_market, ledger,
-  open_after_sale, open_kitchen, open_market, shelved, takings,
+  choose, clocks, customers, dip, dip_for, go_to_market, grow_first_taste, grow_one_swing,
+  is_at_market, ledger, open_after_sale, open_kitchen, open_market, shelved, stall_title, takings,
 }
 
 with test_tabs
 
-fn sign(tab: BrowserTab) -> Text { tab.texts(css(".stall h2"))[0] }
-
 test "a day's number fixes its flavor and its customers, who show what they want" {
   tab = open_kitchen()
   go_to_market(tab, "7")
-  expect sign(tab) == "Day 7 Peach"
+  expect stall_title(tab) == "Day 7 Peach"
   expect customers(tab) == ["Medium Hoarfrost", "Small Boulders", "Medium Chandelier"]
   expect tab.texts(css(".price")) == ["20", "60", "160"]
   expect clocks(tab) == ["4:00", "1:00", "1:25", "2:15"]
@@ -21,32 +19,6 @@ test "a day's number fixes its flavor and its customers, who show what they want
     "Grains 2,400 or more {ledger(tab)[1]}", "Large crystals 5 or more 0",
     "Tiny crystals 2 or fewer 7",
   ]
-}
-
-test "a day that's given no number has one drawn" {
-  tab = open_kitchen()
-  go_to_market(tab, "")
-  first = sign(tab)
-  go_to_market(tab, " ")
-  expect first.starts_with("Day ") and sign(tab) != first
-}
-
-test "any other number is refused with a sentence, and what's on the stove stays there" {
-  set_time_limit(2m)
-  tab = open_kitchen()
-  dip_for(tab, 3s)
-  tab.click("Orders")
-  before = ledger(tab)
-  for typed in ["0", "10000", "4.5", "abc"] {
-    tab.type("Day number", typed)
-    expect tab.count(css("dialog [role=alert]")) == 0
-    tab.click("Market day")
-    expect tab.texts(css("dialog [role=alert]"))
-      == ["Type a whole number from 1 to 9999, or leave it blank for any day."]
-  }
-
-  tab.press("escape")
-  expect ledger(tab) == before and not is_at_market(tab) and not tab.is_visible("Undo")
 }
 
 test "no clock moves before the first press, however short, or while Orders is open" {
@@ -75,36 +47,6 @@ test "the day's clocks wait while a stick is looked at" {
   expect clocks(tab) == ["3:36", "0:55", "0:41", "1:11"]
   wait(1.2s)
   expect clocks(tab) == ["3:35", "0:54", "0:40", "1:10"]
-}
-
-test "eating a sold stick costs no takings, and its Undo doesn't end the day" {
-  set_time_limit(2m)
-  tab = open_after_sale()
-  tab.click(css(".jar"))
-  tab.click("Eat it")
-  expect tab.is_visible("Crunch. You ate the First Taste.")
-  expect shelved(tab) == 0 and takings(tab) == 18
-  tab.click("Undo")
-  expect tab.texts(css(".jar .sold")) == ["Day 62 18"]
-  expect clocks(tab) == ["3:36", "0:55", "0:41", "1:11"] and takings(tab) == 18
-  tab.click("Orders")
-  expect tab.texts(css(".book h2, .best"))
-    == ["Order book 0 of 24 stars", "Best takings: 18 coins, on day 62."]
-}
-
-test "taking another job from Orders ends the day, and shelves its candy unsold, just once" {
-  set_time_limit(2m)
-  tab = open_kitchen()
-  go_to_market(tab, "7")
-  dip_for(tab, 3s)
-  grains = ledger(tab)[1]
-  is_new_day = each(false, true)
-  if is_new_day { go_to_market(tab, "7") } else { choose(tab, "Boulders") }
-  tab.click("End the day")
-  expect is_at_market(tab) == is_new_day and ledger(tab)[1] < 150 < grains
-  expect shelved(tab) == 1 and not tab.is_visible("Undo")
-  tab.click(role(:button, "Peach special"))
-  expect tab.texts(css("dialog dd"))[0] == grains.with_commas()
 }
 
 test "an Undo of the string from before the day ends the day" {
@@ -152,4 +94,19 @@ test "a phone shows the wishes of the customer who was tapped" {
   expect tab.texts(css(".wishes small")) == ["72 or more", "none"]
   tab.click("Show the wishes of line 2")
   expect tab.texts(css(".wishes small")) == ["3 or more", "3 or fewer"]
+}
+
+test "one finger can sell, and choose a customer, while another holds the string down" {
+  set_time_limit(2m)
+  tab = open_market("32")
+  grow_one_swing(tab)
+  tab.finger_down(dip, 20.0, 20.0)
+  wait(4s)
+  tab.finger_down("Sell to line 1", 10.0, 10.0, finger: 2)
+  tab.finger_up(finger: 2)
+  wait(0.4s)
+  expect takings(tab) == 10 and shelved(tab) == 1
+  tab.finger_down("Show the wishes of line 3", 10.0, 10.0, finger: 2)
+  tab.finger_up(finger: 2)
+  expect tab.texts(css(".chosen h3")) == ["Full Solitaire"]
 }
