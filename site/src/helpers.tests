@@ -66,6 +66,12 @@ pub fn ticket_title(tab: BrowserTab) -> Text { tab.texts(css(".ticket h2"))[0] }
 
 pub fn shelved(tab: BrowserTab) -> Int { tab.count(css(".jar")) }
 
+pub fn shelve_unfinished(tab: BrowserTab) {
+  dip_for(tab, 2s)
+  tab.click("Shelve it unfinished")
+  tab.press("escape")
+}
+
 pub fn choose(tab: BrowserTab, title: Str) {
   tab.click("Orders")
   tab.click(css("dialog button", showing: title))

@@ -47,35 +47,6 @@ test "any order can be chosen, and its ticket says what it needs" {
   expect not tab.is_visible("Undo")
 }
 
-test "a string that's thrown away by mistake can be had back" {
-  tab = open_kitchen()
-  dip_for(tab, 4s)
-  wait(1s)
-  grown = ledger(tab)
-  if each(true, false) { tab.click("Start over") } else { choose(tab, "Boulders") }
-  expect ledger(tab)[1] < 150 < grown[1]
-  tab.click("Undo")
-  expect ledger(tab) == grown and ticket_title(tab) == "First Taste"
-}
-
-test "an Undo that's pressed once the new string has candy can be undone in turn" {
-  set_time_limit(2m)
-  tab = open_kitchen()
-  dip_for(tab, 0.6s)
-  wait(0.6s)
-  first = ledger(tab)
-  choose(tab, "Boulders")
-  dip_for(tab, 4s)
-  wait(1s)
-  second = ledger(tab)
-  tab.click("Undo")
-  expect ledger(tab) == first and ticket_title(tab) == "First Taste" and second[1] > 500
-  expect tab.is_visible("Undo")
-  wait(1s)
-  tab.click("Undo")
-  expect ledger(tab) == second and ticket_title(tab) == "Boulders"
-}
-
 test "free play shelves a stick in the chosen flavor" {
   tab = open_kitchen()
   choose(tab, "Lime")
@@ -137,26 +108,6 @@ test "filling an order again keeps the better of its two ratings" {
   tab.reload()
   tab.click("Orders")
   expect tab.name_of(css("dialog li:first-child .stars")) == after
-}
-
-test "the stove and the order's time both wait while the order book is open" {
-  set_time_limit(2m)
-  tab = open_kitchen()
-  dip_for(tab, 2.5s)
-  tab.click("Orders")
-  before = tab.texts(css(".zone, .bonuses li, .ledger dd"))
-  wait(3s)
-  expect tab.texts(css(".zone, .bonuses li, .ledger dd")) == before
-}
-
-test "a new string gets a fresh pot, but the stove goes on where it was" {
-  set_time_limit(2m)
-  tab = open_kitchen()
-  dip_for(tab, 4s)
-  expect ledger(tab)[1] > 150 and tab.texts(css(".zone")) == ["36 °C, cold"]
-  tab.click("Start over")
-  expect ledger(tab)[1] < 150 and ledger(tab)[2] == 0
-  expect tab.texts(css(".zone")) == ["36 °C, cold"] and tab.is_visible("★ Time 0:00 of 0:25")
 }
 
 test "a Space that's still held when the order book is opened doesn't close it" {

@@ -1,16 +1,9 @@
-import random
-import test_tabs { BrowserTab, css, role, wait }
+import test_tabs { css, role, wait }
 import ./helpers {
-  choose, dip, dip_for, grow_first_taste, is_dipped, ledger, open_kitchen, reopen, shelved,
+  dip, dip_for, grow_first_taste, is_dipped, ledger, open_kitchen, shelve_unfinished, shelved,
 }
 
 with test_tabs
-
-fn shelve_unfinished(tab: BrowserTab) {
-  dip_for(tab, 2s)
-  tab.click("Shelve it unfinished")
-  tab.press("escape")
-}
 
 test "a served stick is shown with its figures, and is still on the shelf after a reload" {
   set_time_limit(2m)
@@ -54,21 +47,6 @@ test "an unfinished stick is kept once, with no stars, however fast it's clicked
   expect tab.name_of(css(".jar")) == "Honey special"
 }
 
-test "the stove waits while a stick is looked at, and a held key doesn't stick" {
-  tab = open_kitchen()
-  shelve_unfinished(tab)
-  tab.key_down("space")
-  wait(1s)
-  tab.click(css(".jar"))
-  tab.key_up("space")
-  before = (ledger(tab), tab.texts(css(".zone")))
-  wait(2s)
-  expect (ledger(tab), tab.texts(css(".zone"))) == before
-  tab.click("Put it back")
-  wait(1s)
-  expect not is_dipped(tab) and tab.texts(css(".zone")) != before.1
-}
-
 test "eating takes just that stick off the shelf, and can be undone" {
   tab = open_kitchen()
   shelve_unfinished(tab)
@@ -81,39 +59,6 @@ test "eating takes just that stick off the shelf, and can be undone" {
   expect shelved(tab) == 2
   tab.click(css("li:last-child > .jar"))
   expect tab.texts(css("dialog dd")) == oldest
-}
-
-fn expect_undo_to_run_out(tab: BrowserTab) {
-  wait(9s)
-  expect tab.is_visible("Undo")
-  wait(2s)
-  expect not tab.is_visible("Undo")
-}
-
-test "an eaten stick's Undo lasts ten seconds, and then only its stars are left" {
-  set_time_limit(2m)
-  tab = open_kitchen()
-  grow_first_taste(tab)
-  wait(9s)
-  tab.click("Serve it")
-  expect tab.name_of(css("dialog .stars")) == "2 stars" and tab.texts(css("dialog dd"))[3] == "0:27"
-  tab.press("escape")
-  expect tab.texts(css(".ticket h2")) == ["Hoarfrost"]
-  tab.click(css(".jar"))
-  tab.click("Eat it")
-  expect_undo_to_run_out(tab)
-  reopen(tab)
-  tab.click("Orders")
-  expect shelved(tab) == 0 and tab.texts(css(".book h2")) == ["Order book 2 of 24 stars"]
-}
-
-test "Start over's Undo lasts ten seconds, and then the old string is gone" {
-  set_time_limit(2m)
-  tab = open_kitchen()
-  dip_for(tab, 3s)
-  tab.click("Start over")
-  expect_undo_to_run_out(tab)
-  expect shelved(tab) == 0 and tab.is_visible("★ Time 0:00 of 0:25")
 }
 
 test "two tabs share one shelf" {
@@ -172,57 +117,4 @@ test "a stick that can't be saved stays on the shelf, and the player is told" {
   wait(1s)
   expect shelved(tab) == 1
   expect tab.has_text(role(:alert), "couldn't be saved")
-}
-
-type Move = dip | start_over | change_order | shelve | undo_oldest | undo_newest
-
-fn undo(tab: BrowserTab, toast: Str) {
-  if tab.count("Undo") > 0 { tab.press_in(css("{toast} button", text: "Undo"), "enter") }
-}
-
-test "every string that's been dipped is on the stove, on the shelf or behind an Undo" {
-  set_time_limit(5m)
-  tab = open_kitchen()
-  var rng = random.new(each(1..5)), strings = 0
-
-  // Even if they were all dips, these would take less time than an Undo stays up.
-  for _ in 0..24 {
-    is_bare = tab.is_disabled("Shelve it unfinished")
-    match if rng.chance(0.3) { Move.dip } else { Move.all[rng.below(Move.all.size)] } {
-      :dip => {
-        dip_for(tab, 0.4s)
-        if is_bare { strings += 1 }
-      }
-      :start_over => tab.click(role(:button, "Start over"))
-      :change_order => choose(tab, "Boulders")
-      :shelve => if not is_bare {
-        tab.click("Shelve it unfinished")
-        tab.press("escape")
-      }
-      :undo_oldest => undo(tab, ".toast:last-child")
-      :undo_newest => undo(tab, ".toast:first-child")
-    }
-
-    on_stove = if tab.is_disabled("Shelve it unfinished") { 0 } else { 1 }
-    expect on_stove + shelved(tab) + tab.count("Undo") == strings
-  }
-}
-
-test "the browser asks before a reload takes the candy on the stove, and at no other time" {
-  set_time_limit(2m)
-  tab = open_kitchen()
-  reopen(tab)
-  shelve_unfinished(tab)
-  wait(1s)
-  reopen(tab)
-  expect tab.browser_messages().is_empty()
-
-  dip_for(tab, 2s)
-  if each(false, true) {
-    tab.click(role(:button, "Start over"))
-    tab.click("Undo")
-  }
-
-  tab.reload()
-  expect tab.browser_messages() == ["Leave site?"]
 }

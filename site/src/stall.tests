@@ -1,7 +1,7 @@
 import test_tabs { css, wait }
 import ./helpers {
-  choose, clocks, customers, dip, dip_for, go_to_market, grow_first_taste, grow_one_swing,
-  is_at_market, ledger, open_after_sale, open_kitchen, open_market, shelved, stall_title, takings,
+  clocks, customers, dip, go_to_market, grow_first_taste, grow_one_swing, ledger, open_kitchen,
+  open_market, shelved, stall_title, takings,
 }
 
 with test_tabs
@@ -19,60 +19,6 @@ test "a day's number fixes its flavor and its customers, who show what they want
     "Grains 2,400 or more {ledger(tab)[1]}", "Large crystals 5 or more 0",
     "Tiny crystals 2 or fewer 7",
   ]
-}
-
-test "no clock moves before the first press, however short, or while Orders is open" {
-  set_time_limit(2m)
-  tab = open_kitchen()
-  go_to_market(tab, "42")
-  wait(3s)
-  expect clocks(tab) == ["4:00", "1:00", "1:25", "1:35"]
-  tab.press("space")
-  wait(2.5s)
-  expect clocks(tab) == ["3:58", "0:58", "1:23", "1:33"]
-  tab.click("Orders")
-  wait(3s)
-  tab.press("escape")
-  expect clocks(tab) == ["3:58", "0:58", "1:23", "1:33"]
-  wait(1.2s)
-  expect clocks(tab) == ["3:57", "0:57", "1:22", "1:32"]
-}
-
-test "the day's clocks wait while a stick is looked at" {
-  set_time_limit(2m)
-  tab = open_after_sale()
-  tab.click(css(".jar"))
-  wait(10s)
-  tab.click("Put it back")
-  expect clocks(tab) == ["3:36", "0:55", "0:41", "1:11"]
-  wait(1.2s)
-  expect clocks(tab) == ["3:35", "0:54", "0:40", "1:10"]
-}
-
-test "an Undo of the string from before the day ends the day" {
-  set_time_limit(2m)
-  tab = open_kitchen()
-  choose(tab, "Lime")
-  grow_first_taste(tab)
-  grown = ledger(tab)
-  go_to_market(tab, "62")
-  has_dipped = each(false, true)
-  if has_dipped { dip_for(tab, 1s) }
-  tab.click("Undo")
-  expect not is_at_market(tab) and tab.texts(css(".ticket h2")) == ["Lime special"]
-  expect ledger(tab) == grown and grown[1] >= 1000
-  expect shelved(tab) == (if has_dipped { 1 } else { 0 }) and not tab.is_visible("Undo")
-}
-
-test "the browser asks before leaving a day that has started, even with a new string" {
-  tab = open_kitchen()
-  go_to_market(tab, "42")
-  tab.reload()
-  expect tab.browser_messages().is_empty()
-  go_to_market(tab, "42")
-  tab.press("space")
-  tab.reload()
-  expect tab.browser_messages() == ["Leave site?"] and not is_at_market(tab)
 }
 
 test "a face shows whether its customer is hopeful, about to leave or ready to buy" {

@@ -391,8 +391,8 @@ test "nothing is snapped before the first press, or while any of the string is i
   expect could_snap == [false, true, false, false, false, true, true]
 }
 
-// A plain model of a snap, which takes the biggest crystal, or the oldest of several. Returns its size
-// and the other grains.
+// A plain model of a snap, which takes the biggest crystal, or the oldest of several. Returns its
+// size and the other grains.
 fn model_snap(grains: Grains) -> (Int, Grains) {
   var size = 0, biggest = 0
   for id in 0..=(grains.filter_map(grain => grain).max() else 0) {
