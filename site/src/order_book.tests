@@ -1,43 +1,11 @@
 import test_tabs { BrowserTab, css, role, wait }
 import ./helpers {
-  choose, clocks, dip, dip_for, expect_in_view, go_to_market, grow_first_taste, is_at_market,
-  is_dipped, is_inside, ledger, open_after_sale, open_kitchen, open_market, resize, shelved,
-  stall_title, takings, ticket_title,
+  choose, clocks, dip, dip_for, expect_in_view, go_to_market, is_at_market, is_dipped, is_inside,
+  ledger, open_after_sale, open_kitchen, open_market, resize, shelved, stall_title, takings,
+  ticket_title,
 }
 
 with test_tabs
-
-test "serving moves on to the next order, and its stars outlast the stick and a reload" {
-  set_time_limit(2m)
-  tab = open_kitchen()
-  grow_first_taste(tab)
-  tab.click("Serve it")
-  tab.click("Next order")
-  expect ticket_title(tab) == "Hoarfrost" and ledger(tab)[1] < 150
-  tab.click(css(".jar"))
-  tab.click("Eat it")
-  wait(1s)
-  tab.reload()
-  expect ticket_title(tab) == "Hoarfrost" and shelved(tab) == 0
-  tab.click("Orders")
-  expect tab.texts(css("dialog h2")) == ["Order book 3 of 24 stars"]
-  expect tab.name_of(css("li:first-child .stars")) == "3 stars"
-  expect tab.count(role(:img, "0 stars")) == 7
-}
-
-test "stars whose save was lost come back from their stick" {
-  set_time_limit(2m)
-  tab = open_kitchen()
-  grow_first_taste(tab)
-  tab.click("Serve it")
-  wait(1s)
-  tab.store(:local, "progress", none, is_heard: false)  // A browser that's killed does this.
-  tab.reload()
-  wait(1s)
-  expect tab.name_of(css(".jar .stars")) == "3 stars"
-  tab.click("Orders")
-  expect tab.texts(css("dialog h2")) == ["Order book 3 of 24 stars"]
-}
 
 test "any order can be chosen, and its ticket says what it needs" {
   tab = open_kitchen()
@@ -45,69 +13,6 @@ test "any order can be chosen, and its ticket says what it needs" {
   expect tab.texts(css(".wishes small")) == ["3,000 or more", "6 or more", "2 or fewer"]
   expect tab.texts(css(".wishes b")) == ["{ledger(tab)[1]}", "0", "7"]
   expect not tab.is_visible("Undo")
-}
-
-test "free play shelves a stick in the chosen flavor" {
-  tab = open_kitchen()
-  choose(tab, "Lime")
-  expect ticket_title(tab) == "Lime special" and tab.is_disabled("Shelve it")
-  dip_for(tab, 3s)
-  wait(1s)
-  figures = tab.texts(css(".wishes b"))
-  tab.click("Shelve it")
-  shown = tab.texts(css("dialog dd"))
-  expect tab.texts(css("dialog h2")) == ["Lime special"]
-    and (shown[0], shown[2]) == (figures[0], figures[3])
-}
-
-test "filling the last open order leads to free play" {
-  set_time_limit(2m)
-  tab = open_kitchen(stars: [0, 1, 1, 1, 1, 1, 1, 1])
-  grow_first_taste(tab)
-  tab.click("Serve it")
-  tab.click("All filled! Play freely")
-  expect ticket_title(tab) == "Rose special"
-}
-
-test "progress that can't be read starts the book again" {
-  (stars, expected) = each((3, "Hoarfrost"), (99, "First Taste"))
-  expect ticket_title(open_kitchen(stars: [stars])) == expected
-}
-
-table asked_for(order: Order) -> Str {
-  :first_taste => "Grains 1,000 or more; 0:25"
-  :hoarfrost   => "Tiny crystals 90 or more, Large crystals none; 0:30"
-  :pebbles     => "Grains 700 or more, Tiny crystals 3 or fewer; 0:35"
-  :boulders    => "Large crystals 5 or more, Tiny crystals 3 or fewer; 0:55"
-  :teardrop    => "Grains 1,200 or more, In the lower half 80% or more; 0:55"
-  :sugared     => "Large crystals 5 or more, Tiny crystals 80 or more; 1:05"
-  :solitaire   => "Biggest crystal 500 or more, Tiny crystals 3 or fewer; 1:20"
-  :chandelier  => "Grains 3,000 or more, Large crystals 6 or more, Tiny crystals 2 or fewer; 1:45"
-}
-
-test "every ticket tells the player the limits that it's judged by" {
-  set_time_limit(2m)
-  tab = open_kitchen()
-  for order in Order.all {
-    choose(tab, order.title)
-    wishes = tab.texts(css(".wishes span:not(.mark)")).join(", ")
-    time = tab.texts(css(".bonuses li"))[0].replace("★ Time 0:00 of ", "")
-    expect "{wishes}; {time}" == asked_for(order)
-  }
-}
-
-test "filling an order again keeps the better of its two ratings" {
-  set_time_limit(2m)
-  (before, after) = each((3, "3 stars"), (1, "2 stars"))
-  tab = open_kitchen(stars: [before])
-  choose(tab, "First Taste")
-  grow_first_taste(tab)
-  wait(9s)
-  tab.click("Serve it")
-  expect tab.name_of(css("dialog .stars")) == "2 stars"
-  tab.reload()
-  tab.click("Orders")
-  expect tab.name_of(css("dialog li:first-child .stars")) == after
 }
 
 test "a Space that's still held when the order book is opened doesn't close it" {

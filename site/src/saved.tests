@@ -1,8 +1,8 @@
 import random
-import test_tabs { BrowserTab, css, wait }
+import test_tabs { BrowserTab, css, role, wait }
 import ./helpers {
-  choose, dip_for, grow_first_taste, open_kitchen, open_market, reopen, sell_first_taste, shelved,
-  store_stick, takings,
+  book_text, choose, dip_for, grow_first_taste, ledger, open_kitchen, open_market, reopen,
+  sell_first_taste, shelve_unfinished, shelved, store_stick, takings, ticket_title,
 }
 import ./rules/order { Order }
 
@@ -68,6 +68,57 @@ fn standing(tab: BrowserTab) -> List<Text> {
   titles = tab.texts(css(".ticket h2, .book h2"))
   tab.press("escape")
   titles
+}
+
+test "serving moves on to the next order, and its stars outlast the stick and a reload" {
+  set_time_limit(2m)
+  tab = open_kitchen()
+  grow_first_taste(tab)
+  tab.click("Serve it")
+  tab.click("Next order")
+  expect ticket_title(tab) == "Hoarfrost" and ledger(tab)[1] < 150
+  tab.click(css(".jar"))
+  tab.click("Eat it")
+  wait(1s)
+  tab.reload()
+  expect ticket_title(tab) == "Hoarfrost" and shelved(tab) == 0
+  tab.click("Orders")
+  expect tab.texts(css("dialog h2")) == ["Order book 3 of 24 stars"]
+  expect tab.name_of(css("li:first-child .stars")) == "3 stars"
+  expect tab.count(role(:img, "0 stars")) == 7
+}
+
+test "filling an order again keeps the better of its two ratings" {
+  set_time_limit(2m)
+  (before, after) = each((3, "3 stars"), (1, "2 stars"))
+  tab = open_kitchen(stars: [before])
+  choose(tab, "First Taste")
+  grow_first_taste(tab)
+  wait(9s)
+  tab.click("Serve it")
+  expect tab.name_of(css("dialog .stars")) == "2 stars"
+  tab.reload()
+  tab.click("Orders")
+  expect tab.name_of(css("dialog li:first-child .stars")) == after
+}
+
+test "progress that can't be read starts the book again" {
+  (stars, expected) = each((3, "Hoarfrost"), (99, "First Taste"))
+  expect ticket_title(open_kitchen(stars: [stars])) == expected
+}
+
+test "stars whose save was lost come back from their stick" {
+  set_time_limit(2m)
+  tab = open_kitchen()
+  grow_first_taste(tab)
+  tab.click("Serve it")
+  wait(1s)
+  tab.store(:local, "progress", none, is_heard: false)  // A browser that's killed does this.
+  tab.reload()
+  wait(1s)
+  expect tab.name_of(css(".jar .stars")) == "3 stars"
+  tab.click("Orders")
+  expect tab.texts(css("dialog h2")) == ["Order book 3 of 24 stars"]
 }
 
 test "stars outlast a crash, eaten or not, and the game then opens on the next order" {
@@ -146,6 +197,30 @@ test "with a star for every order, the game opens on free play" {
   expect standing(tab) == ["Rose special", "Order book 8 of 24 stars"]
 }
 
+// The two rounds have every pair of a saved rating and a stick's, where 0 is for no stick.
+test "each order has the best stars of the saved book and the shelf, and keeps them without it" {
+  set_time_limit(2m)
+  (round, is_readable) = (each(0, 1), each(true, false))
+  tab = open_kitchen()
+  var saved_stars = List<Int>(), expected = List<Text>()
+  for i, order in Order.all {
+    (in_book, on_stick) = (2 * round + i / 4, i % 4)
+    saved_stars.push(in_book)
+    if on_stick > 0 { store_stick(tab, order.name, 1 + i, [50], stars: on_stick) }
+    expected.push(max(if is_readable { in_book } else { 0 }, on_stick).with_noun("star", "stars"))
+  }
+
+  book = if is_readable { book_text(saved_stars) } else { "\{" }
+  tab.store(:local, "progress", book, is_heard: false)
+  for _ in 0..2 {
+    reopen(tab)
+    tab.click("Orders")
+    shown = List.filled_by(8, i => tab.name_of(css("dialog li:nth-child({i + 1}) .stars")))
+    expect shown == expected
+    for order in Order.all { tab.store_file("sticks/{order.name}", none) }
+  }
+}
+
 test "stars that are earned while storage is full are saved once it isn't, if their stick is" {
   set_time_limit(2m)
   tab = open_kitchen()
@@ -172,4 +247,15 @@ test "stars from another tab show in the book, and leave this tab's ticket alone
   store_stick(tab, "first_taste", 1, [50])
   wait(0.6s)
   expect standing(tab) == ["First Taste", "Order book 2 of 24 stars"]
+}
+
+test "a stick that can't be saved stays on the shelf, and the player is told" {
+  set_time_limit(2m)
+  tab = open_kitchen()
+  tab.set_storage_full(true)
+  expect tab.count(role(:alert)) == 0
+  shelve_unfinished(tab)
+  wait(1s)
+  expect shelved(tab) == 1
+  expect tab.has_text(role(:alert), "couldn't be saved")
 }

@@ -1,6 +1,5 @@
 import test_tabs { css, role, wait }
-import ./helpers { book_text, open_kitchen, reopen, store_stick }
-import ./rules/order { Order }
+import ./helpers { open_kitchen, reopen, shelve_unfinished, shelved, store_stick }
 
 with test_tabs
 
@@ -30,26 +29,10 @@ test "a damaged stick is left off the shelf, and the others are still there" {
   expect tab.texts(css(".shelf h2")) == ["Your shelf 1 stick"]
 }
 
-// The two rounds have every pair of a saved rating and a stick's, where 0 is for no stick.
-test "each order has the best stars of the saved book and the shelf, and keeps them without it" {
-  set_time_limit(2m)
-  (round, is_readable) = (each(0, 1), each(true, false))
-  tab = open_kitchen()
-  var saved_stars = List<Int>(), expected = List<Text>()
-  for i, order in Order.all {
-    (in_book, on_stick) = (2 * round + i / 4, i % 4)
-    saved_stars.push(in_book)
-    if on_stick > 0 { store_stick(tab, order.name, 1 + i, [50], stars: on_stick) }
-    expected.push(max(if is_readable { in_book } else { 0 }, on_stick).with_noun("star", "stars"))
-  }
-
-  book = if is_readable { book_text(saved_stars) } else { "\{" }
-  tab.store(:local, "progress", book, is_heard: false)
-  for _ in 0..2 {
-    reopen(tab)
-    tab.click("Orders")
-    shown = List.filled_by(8, i => tab.name_of(css("dialog li:nth-child({i + 1}) .stars")))
-    expect shown == expected
-    for order in Order.all { tab.store_file("sticks/{order.name}", none) }
-  }
+test "two tabs share one shelf" {
+  (first, second) = (open_kitchen(), open_kitchen())
+  shelve_unfinished(first)
+  shelve_unfinished(second)
+  wait(1s)
+  expect shelved(first) == 2 and shelved(second) == 2
 }

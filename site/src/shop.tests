@@ -1,6 +1,7 @@
 import test_tabs { css, role, wait }
 import ./helpers {
-  dip, dip_for, grow_first_taste, is_dipped, ledger, open_kitchen, shelve_unfinished, shelved,
+  choose, dip, dip_for, grow_first_taste, is_dipped, ledger, open_kitchen, shelve_unfinished,
+  shelved, ticket_title,
 }
 
 with test_tabs
@@ -39,6 +40,28 @@ test "a slow order gets two stars, and says which it missed" {
   expect tab.texts(css(".ticket h2")) == ["First Taste"] and tab.is_visible("★ Time 0:00 of 0:25")
 }
 
+test "free play shelves a stick in the chosen flavor" {
+  tab = open_kitchen()
+  choose(tab, "Lime")
+  expect ticket_title(tab) == "Lime special" and tab.is_disabled("Shelve it")
+  dip_for(tab, 3s)
+  wait(1s)
+  figures = tab.texts(css(".wishes b"))
+  tab.click("Shelve it")
+  shown = tab.texts(css("dialog dd"))
+  expect tab.texts(css("dialog h2")) == ["Lime special"]
+    and (shown[0], shown[2]) == (figures[0], figures[3])
+}
+
+test "filling the last open order leads to free play" {
+  set_time_limit(2m)
+  tab = open_kitchen(stars: [0, 1, 1, 1, 1, 1, 1, 1])
+  grow_first_taste(tab)
+  tab.click("Serve it")
+  tab.click("All filled! Play freely")
+  expect ticket_title(tab) == "Rose special"
+}
+
 test "an unfinished stick is kept once, with no stars, however fast it's clicked" {
   tab = open_kitchen()
   dip_for(tab, 2s)
@@ -59,14 +82,6 @@ test "eating takes just that stick off the shelf, and can be undone" {
   expect shelved(tab) == 2
   tab.click(css("li:last-child > .jar"))
   expect tab.texts(css("dialog dd")) == oldest
-}
-
-test "two tabs share one shelf" {
-  (first, second) = (open_kitchen(), open_kitchen())
-  shelve_unfinished(first)
-  shelve_unfinished(second)
-  wait(1s)
-  expect shelved(first) == 2 and shelved(second) == 2
 }
 
 test "a Space that's still held when a stick is shown doesn't dismiss it" {
@@ -106,15 +121,4 @@ test "Space still dips once the button that had the focus has gone" {
   if each(true, false) { tab.click("Undo") }
   dip_for(tab, 1s)
   expect is_dipped(tab)
-}
-
-test "a stick that can't be saved stays on the shelf, and the player is told" {
-  set_time_limit(2m)
-  tab = open_kitchen()
-  tab.set_storage_full(true)
-  expect tab.count(role(:alert)) == 0
-  shelve_unfinished(tab)
-  wait(1s)
-  expect shelved(tab) == 1
-  expect tab.has_text(role(:alert), "couldn't be saved")
 }
