@@ -3,6 +3,7 @@ import ./rules/order { Order }
 
 pub const stage = css("canvas.stage")
 pub const dip = "Hold to dip"
+pub const question = css("dialog[role=alertdialog]")
 
 // The stove ticks at its own rate, so a few frames a second play the same game.
 const frame_rate = 5

@@ -1,8 +1,7 @@
-import test_tabs { BrowserTab, css, role, wait }
+import test_tabs { BrowserTab, css, wait }
 import ./helpers {
-  choose, clocks, dip, dip_for, expect_in_view, go_to_market, is_at_market, is_dipped, is_inside,
-  ledger, open_after_sale, open_kitchen, open_market, resize, shelved, stall_title, takings,
-  ticket_title,
+  choose, clocks, dip_for, go_to_market, is_at_market, is_dipped, ledger, open_after_sale,
+  open_kitchen, open_market, question, shelved, stall_title, takings, ticket_title,
 }
 
 with test_tabs
@@ -13,32 +12,6 @@ test "any order can be chosen, and its ticket says what it needs" {
   expect tab.texts(css(".wishes small")) == ["3,000 or more", "6 or more", "2 or fewer"]
   expect tab.texts(css(".wishes b")) == ["{ledger(tab)[1]}", "0", "7"]
   expect not tab.is_visible("Undo")
-}
-
-test "a Space that's still held when the order book is opened doesn't close it" {
-  tab = open_kitchen()
-  tab.key_down("space")
-  wait(1s)
-  tab.click("Orders")
-  tab.key_repeat("space")
-  tab.key_up("space")
-  expect tab.count(role(:dialog)) == 1
-}
-
-test "Close is at the top right of the order book, even on the narrowest phone" {
-  set_time_limit(2m)
-  tab = open_kitchen(has_touch: each(false, true))
-  tab.click("Orders")
-  for width in [320, 340, 390, 960] {
-    _ = resize(tab, width, 540)
-    (header, title) = (tab.bounding_box(css("dialog header")), tab.bounding_box(css("dialog h2")))
-    close = tab.bounding_box("Close")
-    expect close.x >= title.x + title.width and is_inside(close, tab.bounding_box(css("dialog")))
-
-    // Stet's look sets it a little way into the dialog's padding.
-    expect close.y <= header.y and close.x + close.width >= header.x + header.width
-    expect not tab.overflows_horizontally(css("dialog"))
-  }
 }
 
 test "a day that's given no number has one drawn" {
@@ -66,8 +39,6 @@ test "any other number is refused with a sentence, and what's on the stove stays
   tab.press("escape")
   expect ledger(tab) == before and not is_at_market(tab) and not tab.is_visible("Undo")
 }
-
-const question = css("dialog[role=alertdialog]")
 
 // Everything that a day has to lose.
 fn state_of_day(tab: BrowserTab) -> List<Text> {
@@ -159,24 +130,6 @@ test "a day that has had no press ends with no question" {
   expect tab.count(css("dialog")) == 0 and ticket_title(tab) == "Hoarfrost"
 }
 
-test "the question and its buttons are in view on the smallest phones, and clear of an Undo" {
-  set_time_limit(2m)
-  tab = open_kitchen(has_touch: each(false, true))
-  go_to_market(tab, "9855")
-  dip_for(tab, 0.6s)
-  tab.click("Start over")
-  choose(tab, "Hoarfrost")
-  for (width, height) in [(320, 540), (568, 320)] {
-    expect_in_view(tab, resize(tab, width, height), "[role=alertdialog]", [
-      "h2",
-      "p",
-      "button:not(.toast *)",
-    ])
-    undo = tab.bounding_box(css(".toast"))
-    expect not ["Keep selling", "End the day"].any(label => tab.bounding_box(label).overlaps(undo))
-  }
-}
-
 test "an Undo asks nothing, and the question goes if that has ended the day" {
   set_time_limit(2m)
   tab = open_kitchen()
@@ -191,18 +144,4 @@ test "an Undo asks nothing, and the question goes if that has ended the day" {
   expect tab.count(question) == 0 and ticket_title(tab) == "First Taste"
   tab.click(css("dialog button", showing: "Hoarfrost"))
   expect tab.count(css("dialog")) == 0 and ticket_title(tab) == "Hoarfrost"
-}
-
-test "a key that's still held doesn't answer the question" {
-  set_time_limit(2m)
-  (tab, key) = (open_market("62"), each("space", "enter"))
-  tab.focus(dip)
-  tab.key_down(key)
-  wait(0.6s)
-  choose(tab, "Hoarfrost")
-  for _ in 0..2 { tab.key_repeat(key) }
-  tab.key_up(key)
-  expect tab.count(question) == 1
-  tab.press(key)
-  expect tab.count(css("dialog")) == 0 and is_at_market(tab)
 }

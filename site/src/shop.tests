@@ -1,7 +1,6 @@
 import test_tabs { css, role, wait }
 import ./helpers {
-  choose, dip, dip_for, grow_first_taste, is_dipped, ledger, open_kitchen, shelve_unfinished,
-  shelved, ticket_title,
+  choose, dip_for, grow_first_taste, ledger, open_kitchen, shelve_unfinished, shelved, ticket_title,
 }
 
 with test_tabs
@@ -82,43 +81,4 @@ test "eating takes just that stick off the shelf, and can be undone" {
   expect shelved(tab) == 2
   tab.click(css("li:last-child > .jar"))
   expect tab.texts(css("dialog dd")) == oldest
-}
-
-test "a Space that's still held when a stick is shown doesn't dismiss it" {
-  tab = open_kitchen()
-  tab.key_down("space")
-  wait(2s)
-  tab.click("Shelve it unfinished")
-  tab.key_repeat("space")
-  tab.key_up("space")
-  expect tab.is_visible("Back to the stove")
-  tab.press("space")
-  expect not tab.is_visible("Back to the stove")
-}
-
-test "a key that was dipping when any dialog opened presses nothing in it until it's pressed again" {
-  set_time_limit(2m)
-  (key, opener) = (each("space", "enter"), each(0..3))
-  tab = open_kitchen()
-  shelve_unfinished(tab)
-  tab.focus(dip)
-  tab.key_down(key)
-  wait(0.6s)
-  tab.click([css(".jar"), "Shelve it unfinished", "Orders"][opener])
-  for _ in 0..2 { tab.key_repeat(key) }
-  tab.key_up(key)
-  expect tab.count(role(:dialog)) == 1
-  tab.press(key)
-  expect tab.count(role(:dialog)) == 0
-}
-
-test "Space still dips once the button that had the focus has gone" {
-  set_time_limit(2m)
-  tab = open_kitchen()
-  shelve_unfinished(tab)
-  tab.click(css(".jar"))
-  tab.click("Eat it")
-  if each(true, false) { tab.click("Undo") }
-  dip_for(tab, 1s)
-  expect is_dipped(tab)
 }

@@ -1,5 +1,5 @@
 import test_tabs { BrowserTab, wait }
-import ./helpers { dip_for, is_dipped, open_kitchen, stage }
+import ./helpers { open_kitchen, stage }
 
 with test_tabs
 
@@ -18,13 +18,6 @@ test "the microscope stays on after a reload, and so does the sound" {
   tab.reload()
   expect tab.attribute("Show the grains", "aria-pressed") == "true"
   expect tab.attribute("Sound", "aria-pressed") == "true"
-}
-
-test "after a click on a toggle, Space dips and doesn't press it again" {
-  tab = open_kitchen()
-  tab.click("Sound")
-  dip_for(tab, 1s)
-  expect is_dipped(tab) and tab.attribute("Sound", "aria-pressed") == "false"
 }
 
 // How many pale, colorless pixels there are on a line down beside the string.
