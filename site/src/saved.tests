@@ -107,26 +107,13 @@ test "progress that can't be read starts the book again" {
   expect ticket_title(open_kitchen(stars: [stars])) == expected
 }
 
-test "stars whose save was lost come back from their stick" {
+test "stars outlast a crash, eaten or not, and the game then opens on the next order" {
   set_time_limit(2m)
+  (is_put_away, is_eaten) = each((false, false), (true, false), (true, true))
   tab = open_kitchen()
   grow_first_taste(tab)
   tab.click("Serve it")
-  wait(1s)
-  tab.store(:local, "progress", none, is_heard: false)  // A browser that's killed does this.
-  tab.reload()
-  wait(1s)
-  expect tab.name_of(css(".jar .stars")) == "3 stars"
-  tab.click("Orders")
-  expect tab.texts(css("dialog h2")) == ["Order book 3 of 24 stars"]
-}
-
-test "stars outlast a crash, eaten or not, and the game then opens on the next order" {
-  set_time_limit(2m)
-  (tab, is_eaten) = (open_kitchen(), each(true, false))
-  grow_first_taste(tab)
-  tab.click("Serve it")
-  tab.click("Next order")
+  if is_put_away { tab.click("Next order") }
   if is_eaten {
     tab.click(css(".jar"))
     tab.click("Eat it")
@@ -136,6 +123,7 @@ test "stars outlast a crash, eaten or not, and the game then opens on the next o
   crash_and_reopen(tab)
   expect standing(tab) == ["Hoarfrost", "Order book 3 of 24 stars"]
   expect shelved(tab) == if is_eaten { 0 } else { 1 }
+  if not is_eaten { expect tab.name_of(css(".jar .stars")) == "3 stars" }
 }
 
 type Event = earn | eat | reload | crash
