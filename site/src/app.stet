@@ -9,6 +9,7 @@ import ./kitchen
 import ./market
 import ./order_book { OrderBook }
 import ./rules/customer { Line }
+import ./rules/order { most_stars }
 import ./shelf { Shelf }
 import ./shop
 import ./showcase { Showcase }
@@ -119,7 +120,7 @@ view OpenDialog() {
           "All filled! Play freely"
         }
       </button>
-      if stick.order is some(order) and stick.stars < 3 {
+      if stick.order is some(order) and stick.stars < most_stars {
         <button on.click={shop.choose(:job(:order(order)))}>"Try it again"</button>
       }
     </Showcase>

@@ -2,7 +2,7 @@
 import ./market
 import ./rules/crystal { Crystal }
 import ./rules/customer { Line }
-import ./rules/texture { tiny_below }
+import ./rules/texture { is_tiny }
 import ./sound
 import ./stove
 
@@ -34,7 +34,7 @@ pub fn play_tick(before: Snapshot, fallen: [Crystal]) {
   if now.seeded > before.seeded { sound.chime(before.seeded) }
   if now.crystals < before.crystals { sound.fizz() }
   for piece in fallen {
-    if piece.size() >= tiny_below { sound.plunk(piece.size()) }
+    if not is_tiny(piece.size()) { sound.plunk(piece.size()) }
   }
 }
 

@@ -2,7 +2,7 @@
 import icons { Icon }
 import ./modal { Modal }
 import ./rules/customer { last_day, read_day_number }
-import ./rules/order { Flavor, Order }
+import ./rules/order { Flavor, Order, most_stars }
 import ./saved
 import ./shop
 import ./stars { StarRow }
@@ -13,7 +13,8 @@ pub view OrderBook() {
   <Modal class="book" aria-label="Order book">
     <header>
       <h2>
-        "Order book " <small>"{saved.progress.total_stars()} of {3 * Order.all.size} stars"</small>
+        "Order book "
+        <small>"{saved.progress.total_stars()} of {most_stars * Order.all.size} stars"</small>
       </h2>
       <button class="ghost icon" aria-label="Close" on.click={shop.close()}>
         <Icon name={icons.x}/>

@@ -3,7 +3,7 @@ import browser
 import ./modal { Modal }
 import ./picture/portrait
 import ./rules/stick { Stick }
-import ./rules/texture { tiny_below }
+import ./rules/texture { dropped_only_tiny }
 import ./stars { StarRow }
 import ./words
 
@@ -39,9 +39,9 @@ view Verdict(stick: Stick) {
   <blockquote>"“{words.thanks_for(order)}” " <cite>{words.customer_of(order)}</cite></blockquote>
   <ul>
     <li>"Filled the order"</li>
-    <li class.missed={stick.seconds > order.par}>
+    <li class.missed={not order.is_in_time(stick.seconds)}>
       "Done within {words.minutes_and_seconds(order.par)}"
     </li>
-    <li class.missed={stick.worst_drop >= tiny_below}>"Dropped only tiny ones"</li>
+    <li class.missed={not dropped_only_tiny(stick.worst_drop)}>"Dropped only tiny ones"</li>
   </ul>
 }

@@ -6,7 +6,7 @@ import ./market
 import ./rules/batch { ticks_a_second }
 import ./rules/customer { Line }
 import ./rules/day { Day }
-import ./rules/texture { tiny_below }
+import ./rules/texture { dropped_only_tiny }
 import ./stove
 import ./ticket { JobButtons, Sizes, Wishes }
 import ./words
@@ -34,7 +34,7 @@ pub view Stall(day: Day) {
       <Front day={day} line={line} is_chosen={line == @chosen} on.choose={@chosen = line}/>
     }
     <footer>
-      <small class="bonus" class.lost={stove.batch.worst_drop >= tiny_below}>
+      <small class="bonus" class.lost={not dropped_only_tiny(stove.batch.worst_drop)}>
         "Drop only tiny ones for a tip"
       </small>
       <JobButtons/>

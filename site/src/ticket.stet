@@ -5,7 +5,7 @@ import ./kitchen
 import ./picture/portrait
 import ./rules/order { Flavor, Measure, Order, Wish, amount_of, wishes_of }
 import ./rules/recipe { Cook }
-import ./rules/texture { large_from, tiny_below }
+import ./rules/texture { dropped_only_tiny, large_from, tiny_below }
 import ./shop
 import ./stove
 import ./words
@@ -115,10 +115,10 @@ view Request(order: Order) {
   <Sizes/>
   <p class="tip"><Icon name={icons.lightbulb}/>{words.tip_for(order)}</p>
   <ul class="bonuses" aria-label="Extra stars">
-    <li class.lost={stove.batch.seconds() > order.par}>
+    <li class.lost={not order.is_in_time(stove.batch.seconds())}>
       "★ Time {words.minutes_and_seconds(stove.batch.seconds())} of {words.minutes_and_seconds(order.par)}"
     </li>
-    <li class.lost={stove.batch.worst_drop >= tiny_below}>"★ Drop only tiny ones"</li>
+    <li class.lost={not dropped_only_tiny(stove.batch.worst_drop)}>"★ Drop only tiny ones"</li>
   </ul>
 }
 

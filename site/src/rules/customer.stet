@@ -1,7 +1,7 @@
 // Who comes to the market, what they want and what they pay.
 import random
 import ./order { Flavor, Order, Wish, wishes_of }
-import ./texture { Texture, tiny_below }
+import ./texture { Texture, dropped_only_tiny, tiny_below }
 
 pub const last_day = 9999
 pub type DayNumber = Int where 1 <= it <= last_day
@@ -102,7 +102,7 @@ pub fn Customer.payment(self, worst_drop: Int) -> Int {
   claim result == if worst_drop < tiny_below { 6 * @price() / 5 } else { @price() }
   claim result > 0
 
-  @price() + if worst_drop < tiny_below { @price() / 5 } else { 0 }
+  @price() + if dropped_only_tiny(worst_drop) { @price() / 5 } else { 0 }
 }
 
 // Reads the number that a player has typed.

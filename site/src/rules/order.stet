@@ -1,5 +1,5 @@
 // The orders in the book, and how a stick is judged against one.
-import ./texture { Texture, tiny_below }
+import ./texture { Texture, dropped_only_tiny, tiny_below }
 
 pub table Flavor | label: Str  | hue: F64 {
   honey          | "Honey"     | 40.0
@@ -83,7 +83,10 @@ pub fn Order.is_filled_by(self, texture: Texture) -> Bool {
   wishes_of(self).all(wish => wish.is_met(texture))
 }
 
-pub type Stars = Int where 0 <= it <= 3
+pub const most_stars = 3
+pub type Stars = Int where 0 <= it <= most_stars
+
+pub fn Order.is_in_time(self, seconds: Int) -> Bool { seconds <= @par }
 
 // A filled order earns one star, another for speed, and another if only tiny crystals fell.
 pub fn Order.stars_for(self, texture: Texture, seconds: Int, worst_drop: Int) -> Stars {
@@ -92,5 +95,7 @@ pub fn Order.stars_for(self, texture: Texture, seconds: Int, worst_drop: Int) ->
   claim (result == 3) == (@is_filled_by(texture) and seconds <= @par and worst_drop < tiny_below)
 
   if not @is_filled_by(texture) { return 0 }
-  1 + (if seconds <= @par { 1 } else { 0 }) + (if worst_drop < tiny_below { 1 } else { 0 })
+  for_speed = if @is_in_time(seconds) { 1 } else { 0 }
+  for_care = if dropped_only_tiny(worst_drop) { 1 } else { 0 }
+  1 + for_speed + for_care
 }

@@ -6,6 +6,12 @@ import ./grid { row_of, string_rows }
 pub const tiny_below = 20
 pub const large_from = 120
 
+pub fn is_tiny(grains: Int) -> Bool { grains < tiny_below }
+
+// This earns a star for an order, and a tip at the market. `worst_drop` is the grains in the
+// biggest piece that has fallen.
+pub fn dropped_only_tiny(worst_drop: Int) -> Bool { is_tiny(worst_drop) }
+
 pub data Texture {
   grains: Int = 0,
   tiny: Int = 0,
@@ -33,7 +39,7 @@ pub fn texture_of(crystals: [Crystal]) -> Texture {
     texture.grains += size
     texture.biggest = max(texture.biggest, size)
     texture.low_grains += crystal.sites.count(site => row_of(site) >= string_rows / 2)
-    if size < tiny_below {
+    if is_tiny(size) {
       texture.tiny += 1
     } else if size < large_from {
       texture.medium += 1
