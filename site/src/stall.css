@@ -25,8 +25,7 @@
 }
 
 .stall > *, .customer > * { flex: none }
-.stall :global(small) { color: var(--pencil); font-family: var(--font-sans); font-weight: 400; letter-spacing: 0 }
-.stall :global(p), .stall :global(ul) { margin: 0; padding: 0; list-style: none }
+.stall small { color: var(--pencil); font-family: var(--font-sans); font-weight: 400; letter-spacing: 0 }
 .urgent { color: #c2182d }
 
 header { display: flex; align-items: center; gap: 0.6rem; margin-bottom: 0.4rem }
@@ -52,16 +51,14 @@ h3 small { font-size: 0.75rem }
 .choose { display: none; position: absolute; inset: 0; width: 100%; height: 100%; min-height: 0; padding: 0; outline-offset: -2px }
 
 .sell { grid-area: sell; position: relative; gap: 0.3rem; padding-inline: 0.55rem; font-weight: 700 }
+.sell:disabled { background: #35203a14 }
 .sell:enabled { border-color: #12733f; background: #12733f; color: #fff }
 .sell kbd { border-color: currentColor; background: none; color: inherit; font-size: 0.65rem }
 
 /* There's always room for two wishes, so that a new customer doesn't move the buttons below. */
 .wants { --wish: 1.3rem; min-height: calc(2 * var(--wish)); font-size: 0.85rem }
-.stall .wants :global(.wishes li) { min-height: var(--wish); padding: 0; border: 0 }
-.stall .wants :global(.wishes li b) { font-size: 1.1em }
 
 footer { display: flex; flex-wrap: wrap; align-items: center; gap: 0.15rem 0.4rem; padding: 0.4rem 0; border-top: 1px dashed #35203a40 }
-footer :global(button), .sell:disabled { background: #35203a14 }
 .stall .bonus { flex: 99 1 5.2em; color: #8a4f05 }
 .stall .bonus.lost { color: var(--pencil); text-decoration: line-through }
 
@@ -90,14 +87,10 @@ footer :global(button), .sell:disabled { background: #35203a14 }
   .counter { column-gap: 0.3rem }
   h3 { font-size: 0.82rem; white-space: nowrap }
   h3 small { font-size: 0.68rem }
-  .sell, footer :global(button) { width: auto; min-width: 2.2rem; height: var(--button); min-height: 0; padding: 0 0.45rem; font-size: 0.82rem }
+  .sell { width: auto; min-width: 2.2rem; height: var(--button); min-height: 0; padding: 0 0.45rem; font-size: 0.82rem }
   footer { column-gap: 0.2rem }
-  .stall footer :global(button) { flex-grow: 1; min-width: 1.9rem; padding-inline: 0.25rem }
-  footer :global(.wide-only), footer :global(kbd) { display: none }
   .wants { --wish: 1rem; font-size: 0.75rem }
-  .stall .wants :global(.wishes li) { gap: 0.2rem; line-height: 1.05 }
-  .stall .wants :global(.wishes small) { display: inline-block; font-size: 0.68rem }
-  .stall .bonus, .stall > :global(p) { font-size: 0.68rem; line-height: 1.05 }
+  .stall .bonus, .stall .small-print { font-size: 0.68rem; line-height: 1.05 }
 
   /* As it narrows, the name takes the room of the key and then the size, and at last its own row. */
   @container (max-width: 15.5rem) { .sell kbd { display: none } }
@@ -122,5 +115,5 @@ footer :global(button), .sell:disabled { background: #35203a14 }
   .chosen > * { background: #ffd98a }
   .wants { display: none; order: 1; margin-inline: -0.4rem; padding: 0.1rem 0.4rem }
   .chosen .wants { display: block }
-  footer, .stall > :global(p) { order: 2 }
+  footer, .small-print { order: 2 }
 }

@@ -1,6 +1,7 @@
 // The market stall, which stands in the ticket's place for a day.
 import ./coins { Coins }
 import ./face { Face, Mood }
+import ./job_buttons { JobButtons }
 import ./kitchen
 import ./market
 import ./rules/batch { ticks_a_second }
@@ -8,7 +9,7 @@ import ./rules/customer { Line }
 import ./rules/day { Day }
 import ./rules/texture { dropped_only_tiny }
 import ./stove
-import ./ticket { JobButtons, Sizes, Wishes }
+import ./wishes { Sizes, Wishes }
 import ./words
 
 const last_moments = 10 * ticks_a_second
@@ -37,9 +38,9 @@ pub view Stall(day: Day) {
       <small class="bonus" class.lost={not dropped_only_tiny(stove.batch.worst_drop)}>
         "Drop only tiny ones for a tip"
       </small>
-      <JobButtons/>
+      <JobButtons is_compact/>
     </footer>
-    <Sizes/>
+    <Sizes class="small-print"/>
   </section>
 }
 
@@ -90,6 +91,6 @@ view Front(day: Day, line: Line, is_chosen: Bool, on.choose) {
         "Sell" <kbd>{line.number()}</kbd>
       </button>
     </div>
-    <div class="wants"><Wishes wishes={@customer.wishes()}/></div>
+    <div class="wants"><Wishes wishes={@customer.wishes()} is_compact/></div>
   </div>
 }

@@ -11,7 +11,7 @@
   mask: conic-gradient(from -45deg at bottom, #0000, #000 1deg 89deg, #0000 90deg) 50% 1px / 14px 100% repeat-x;
 }
 
-.ticket p, .ticket ul { margin: 0; padding: 0; list-style: none }
+.tip, .bonuses { margin: 0; padding: 0; list-style: none }
 .ticket small { color: var(--pencil) }
 
 header { display: flex; justify-content: space-between; gap: 0.7rem }
@@ -20,13 +20,6 @@ blockquote { margin: 0; padding: 0; border: 0; color: inherit; font: italic 1rem
 cite { display: block; margin-top: 0.25rem; font: 0.8rem var(--font-sans); color: var(--pencil) }
 canvas { flex: none; width: 5.4rem; height: 8.4rem; border-radius: 8px; background: var(--wall) }
 
-.wishes li { display: flex; align-items: center; gap: 0.45rem; margin: 0; padding: 0.35rem 0; border-top: 1px dashed #35203a40 }
-.wishes li:last-child { border-bottom: 1px dashed #35203a40 }
-.wishes b { margin-left: auto; font-size: 1.1rem; font-variant-numeric: tabular-nums }
-.mark { display: flex; color: var(--pencil) }
-.met .mark, .met b { color: #12733f }
-
-.sizes { font-size: 0.75rem; color: var(--pencil) }
 .tip { display: flex; gap: 0.45rem; font-size: 0.88rem; line-height: 1.3 }
 .tip :global(svg) { flex: none; color: #a8620a }
 
@@ -37,44 +30,29 @@ canvas { flex: none; width: 5.4rem; height: 8.4rem; border-radius: 8px; backgrou
 footer { display: flex; flex-wrap: wrap; gap: 0.4rem }
 
 /* This has a row to itself, so that Snap doesn't move when a snap changes its label. */
-footer > :first-child { flex: 1 1 100% }
-footer button { background: #35203a14 }
+footer button { flex: 1 1 100%; background: #35203a14 }
 footer .primary { border-color: #12733f; background: #12733f; color: #fff; font-weight: 700 }
-
-.job-buttons { display: flex; flex: 1 0 auto; gap: inherit }
-.snap { flex: 1 0 auto; gap: 0.3rem }
-.snap kbd { border-color: currentColor; border-radius: 4px; background: none; color: inherit; font-size: 0.65rem }
-
-@media (hover: none) { .snap kbd { display: none } }
 
 @media (max-height: 46rem) {
   .ticket { gap: 0.35rem; padding-top: 0.7rem }
   canvas { width: 4.3rem; height: 6.7rem }
-  .wishes li { padding: 0.15rem 0 }
 }
 
 /* On a phone, what doesn't fit is the small print, so that goes below the buttons. */
 @media (max-width: 52rem) {
   .ticket { grid-area: 2 / 1; align-self: start; position: relative; gap: 0.4rem; max-height: 100%; padding: 0.6rem 0.55rem 1rem; overflow-y: auto; font-size: 0.85rem }
   h2 { font-size: 1.2rem }
-  .wishes li { gap: 0.25rem; padding: 0.2rem 0; line-height: 1.15 }
-  .wishes small { display: block; font-size: 0.72rem; white-space: nowrap }
-  .wishes b { font-size: 0.95rem }
   .tip { order: 1; font-size: 0.8rem }
-  .sizes { order: 2 }
+  .small-print { order: 2 }
   .tip :global(svg) { display: none }
   footer { gap: 0.25rem }
-  footer button { padding-inline: 0.3rem; font-size: 0.85rem }
-  footer > :first-child { padding-inline: 0 }
-  .job-buttons > * { flex: 1 1 auto; width: auto; min-width: 0 }
+  footer button { padding-inline: 0; font-size: 0.85rem }
 }
 
 @media (max-width: 36rem) {
   header { display: block }
   blockquote { display: none }
   canvas { display: block; width: 100%; height: 6rem }
-  .wishes li { font-size: 0.78rem }
-  .snap kbd { display: none }
 }
 
 @media (max-width: 36rem) and (max-height: 48rem) {
@@ -86,7 +64,6 @@ footer .primary { border-color: #12733f; background: #12733f; color: #fff; font-
   h2 { margin: 0 }
   blockquote { display: none }
   canvas { width: 2.4rem; height: 3.4rem }
-  .wishes li { padding: 0.1rem 0 }
 }
 
 /* The same goes for a phone on its side. */
@@ -95,22 +72,16 @@ footer .primary { border-color: #12733f; background: #12733f; color: #fff; font-
   header { display: flex }
   h2 { margin: 0; font-size: 1.2rem }
   canvas { display: block; width: 3.6rem; height: 5.6rem }
-  .wishes li { padding: 0.1rem 0; line-height: 1.15 }
-  .wishes small { display: inline }
-  .wishes b { font-size: 0.95rem }
   .bonuses { font-size: 0.72rem }
   .tip { order: 1; font-size: 0.78rem }
-  .sizes { order: 2; font-size: 0.7rem }
+  .ticket .small-print { order: 2; font-size: 0.7rem }
   footer { flex-wrap: nowrap; gap: 0.25rem }
-  .job-buttons { flex: none }
-  .job-buttons > * { width: auto; min-width: 2.5rem; padding-inline: 0.3rem; font-size: 0.85rem }
-  footer > :first-child { flex: 1; min-width: 0; padding-inline: 0; font-size: 0.85rem; line-height: 1; white-space: normal }
-  footer .wide-only, .snap kbd { display: none }
+  footer button { flex: 1; min-width: 0; padding-inline: 0; font-size: 0.85rem; line-height: 1; white-space: normal }
 
   /* Where the buttons don't fit in a row, they take two low ones. */
   @container (max-width: 13rem) {
-    .ticket footer { flex-direction: column; gap: 0.15rem 0.25rem }
-    .ticket footer button { flex: auto; height: clamp(1.7rem, 16dvh - 1.6rem, 2.6rem); min-height: 0; padding-block: 0 }
+    footer { --button: clamp(1.7rem, 16dvh - 1.6rem, 2.6rem); flex-direction: column; gap: 0.15rem 0.25rem }
+    footer button { flex: auto; height: var(--button); min-height: 0; padding-block: 0 }
   }
 }
 

@@ -1,13 +1,14 @@
 // The order that's being filled, and how close the string is to it.
 import browser
 import icons { Icon }
-import ./kitchen
+import ./job_buttons { JobButtons }
 import ./picture/portrait
-import ./rules/order { Flavor, Measure, Order, Wish, amount_of, wishes_of }
+import ./rules/order { Flavor, Order, wishes_of }
 import ./rules/recipe { Cook }
-import ./rules/texture { dropped_only_tiny, large_from, tiny_below }
+import ./rules/texture { dropped_only_tiny }
 import ./shop
 import ./stove
+import ./wishes { Measures, Sizes, Wishes }
 import ./words
 
 const sample_ticks_a_frame = 5
@@ -56,32 +57,6 @@ view Buttons() {
   </footer>
 }
 
-pub view JobButtons() {
-  <div class="job-buttons">
-    <SnapButton/>
-    <button class="icon" aria-label="Start over" data-tip="Start over" on.click={shop.start_over()}>
-      <Icon name={icons.rotate_ccw}/>
-    </button>
-    <button aria-label="Orders" on.click={shop.open(:order_book)}>
-      <Icon name={icons.book_open}/><span class="wide-only">"Orders"</span>
-    </button>
-  </div>
-}
-
-view SnapButton() {
-  <button
-    class="snap"
-    aria-label="Snap"
-    aria-keyshortcuts="X"
-    data-tip="Break off the biggest crystal. It counts as dropped, so unless it’s tiny, it costs the “Drop only tiny ones” star, or the market’s tip."
-    data-tip-keys="X"
-    disabled={not kitchen.can_snap}
-    on.click={kitchen.snap()}
-  >
-    "Snap" <kbd>"X"</kbd>
-  </button>
-}
-
 view FreePlay(flavor: Flavor) {
   <header>
     <div>
@@ -90,16 +65,8 @@ view FreePlay(flavor: Flavor) {
       <blockquote>"Nobody is waiting for this one. Make it any way you like."</blockquote>
     </div>
   </header>
-  <ul class="wishes">
-    for measure in [Measure.grains, :tiny, :large, :biggest] {
-      <li>{words.label_of(measure)} <b>{amount_of(measure, stove.texture).with_commas()}</b></li>
-    }
-  </ul>
-  <Sizes/>
-}
-
-pub view Sizes() {
-  <p class="sizes">"Tiny is under {tiny_below} grains. Large is {large_from} or more."</p>
+  <Measures/>
+  <Sizes class="small-print"/>
 }
 
 view Request(order: Order) {
@@ -112,7 +79,7 @@ view Request(order: Order) {
     <canvas role="img" aria-label="A sample" on.mount={await grow_sample(element, order)}></canvas>
   </header>
   <Wishes wishes={wishes_of(order)}/>
-  <Sizes/>
+  <Sizes class="small-print"/>
   <p class="tip"><Icon name={icons.lightbulb}/>{words.tip_for(order)}</p>
   <ul class="bonuses" aria-label="Extra stars">
     <li class.lost={not order.is_in_time(stove.batch.seconds())}>
@@ -120,22 +87,4 @@ view Request(order: Order) {
     </li>
     <li class.lost={not dropped_only_tiny(stove.batch.worst_drop)}>"★ Drop only tiny ones"</li>
   </ul>
-}
-
-pub view Wishes(wishes: List<Wish>) {
-  <ul class="wishes">
-    for i, wish in wishes key i { <WishRow wish={wish}/> }
-  </ul>
-}
-
-view WishRow(wish: Wish) {
-  live is_met = wish.is_met(stove.texture)
-
-  <li class.met={@is_met}>
-    <span class="mark" role="img" aria-label={if @is_met { "Met" } else { "Not met" }}>
-      <Icon name={if @is_met { icons.circle_check } else { icons.circle_dashed }}/>
-    </span>
-    <span>{words.label_of(wish.measure())} " " <small>{words.target_of(wish)}</small></span>
-    <b>{words.progress_of(wish, stove.texture)}</b>
-  </li>
 }
