@@ -2,13 +2,42 @@
 import browser
 import ./modal { Modal }
 import ./picture/portrait
+import ./rules/order { most_stars }
 import ./rules/stick { Stick }
 import ./rules/texture { dropped_only_tiny }
+import ./shop
 import ./stars { StarRow }
+import ./stove
 import ./words
 
+// A stick that has just come off the stove.
+pub view ServedStick(stick: Stick) {
+  <Showcase stick={stick}>
+    <button class="primary" autofocus on.click={shop.close()}>
+      if stick.order is none {
+        "Back to the stove"
+      } else if stove.job is :order(_) {
+        "Next order"
+      } else {
+        "All filled! Play freely"
+      }
+    </button>
+    if stick.order is some(order) and stick.stars < most_stars {
+      <button on.click={shop.choose(:job(:order(order)))}>"Try it again"</button>
+    }
+  </Showcase>
+}
+
+// A stick whose jar has been opened.
+pub view ShelvedStick(shelf_key: Str, stick: Stick) {
+  <Showcase stick={stick}>
+    <button class="primary" autofocus on.click={shop.close()}>"Put it back"</button>
+    <button on.click={shop.eat(shelf_key, stick)}>"Eat it"</button>
+  </Showcase>
+}
+
 // The children are its buttons.
-pub view Showcase(stick: Stick, children: view()) {
+view Showcase(stick: Stick, children: view()) {
   <Modal class="showcase" aria-label={stick.title()}>
     <canvas
       role="img"
