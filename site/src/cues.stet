@@ -8,7 +8,7 @@ import ./stove
 
 pub type Snapshot {
   is_dipped: Bool,
-  is_slipping: Bool,
+  should_lift: Bool,
   is_filled: Bool,
   seeded: Int,
   crystals: Int,
@@ -18,7 +18,7 @@ pub type Snapshot {
 pub fn snapshot() -> Snapshot {
   Snapshot {
     is_dipped: stove.batch.is_dipped(),
-    is_slipping: stove.batch.is_slipping(),
+    should_lift: stove.batch.should_lift(),
     is_filled: stove.is_filled,
     seeded: stove.batch.sugar.seeded,
     crystals: stove.batch.crystals.size,
@@ -29,7 +29,7 @@ pub fn snapshot() -> Snapshot {
 pub fn play_tick(before: Snapshot, fallen: [Crystal]) {
   now = snapshot()
   if now.is_dipped and not before.is_dipped { sound.splash() }
-  if now.is_slipping and not before.is_slipping { sound.warn() }
+  if now.should_lift and not before.should_lift { sound.warn() }
   ring_if_newly_wanted(before, now)
   if now.seeded > before.seeded { sound.chime(before.seeded) }
   if now.crystals < before.crystals { sound.fizz() }

@@ -5,8 +5,8 @@
 .zone[data-zone="cool"] { color: var(--cool) }
 .zone[data-zone="warm"] { color: var(--warm) }
 
-.soak { display: flex; align-items: center; gap: 0.5rem; font-size: 0.8rem; font-weight: 400; color: var(--faint); white-space: nowrap }
-.soak meter { width: 4.2rem }
+.string-heat { display: flex; align-items: center; gap: 0.5rem; font-size: 0.8rem; font-weight: 400; color: var(--faint); white-space: nowrap }
+.string-heat meter { width: 4.2rem }
 
 .forecast { display: block; width: 100%; height: clamp(4.2rem, 12dvh, 6rem); border-radius: 10px }
 
@@ -44,8 +44,8 @@
 
 @media (max-height: 36rem) and (min-width: 34rem) and (min-aspect-ratio: 4/3) {
   .zone { font-size: 1rem }
-  .soak { gap: 0.3rem; font-size: 0.72rem; line-height: 1; white-space: normal; text-align: end }
-  .soak meter { flex: none; width: 2.8rem }
+  .string-heat { gap: 0.3rem; font-size: 0.72rem; line-height: 1; white-space: normal; text-align: end }
+  .string-heat meter { flex: none; width: 2.8rem }
   .forecast { height: 15dvh }
   .advice { padding: 0; font-size: min(0.8rem, 1.9vw) }
   .ledger { grid-area: 4 / 1; position: relative; margin: 0; padding: 0.3rem 0.6rem; border-radius: 14px; line-height: 1.2 }

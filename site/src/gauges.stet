@@ -20,9 +20,9 @@ pub view Thermometer() {
     <strong class="zone" data-zone={@zone.name}>
       "{stove.batch.temperature().to_fixed(0)} °C, {@zone.name}"
     </strong>
-    <label class="soak">
+    <label class="string-heat">
       <span>"String heat"</span>
-      <meter low="0.6" high="0.95" optimum="0" value={stove.batch.soak_share()}></meter>
+      <meter low="0.6" high="0.95" optimum="0" value={stove.batch.string_heat_share()}></meter>
     </label>
   </div>
   <canvas
@@ -31,7 +31,7 @@ pub view Thermometer() {
     aria-label="The temperature to come"
     on.mount={await animate(element)}
   ></canvas>
-  <p class="advice" class.urgent={stove.batch.is_slipping()} role="status">
+  <p class="advice" class.urgent={stove.batch.should_lift()} role="status">
     {advice.advice_on(stove.batch, is_filled: stove.is_filled)}
   </p>
 }

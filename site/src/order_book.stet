@@ -48,7 +48,7 @@ view MarketOffer() {
   <form class="market" on.submit={submit()}>
     <p>
       "Sell all that you can in four minutes. "
-      <small class="best">{words.best_takings(saved.best)}</small>
+      <small class="best">{words.best_takings(saved.best_takings)}</small>
     </p>
     <input
       aria-label="Day number"
@@ -73,7 +73,7 @@ view OrderButton(order: Order) {
     on.click={shop.choose(:job(:order(order)))}
   >
     <Swatch flavor={order.flavor}/>
-    <span class="name"><b>{order.title}</b> <small>{words.customer_of(order)}</small></span>
+    <span class="name"><b>{order.title}</b> <small>{words.who_ordered(order)}</small></span>
     <StarRow stars={saved.progress.stars_of(order)}/>
   </button>
 }

@@ -18,16 +18,16 @@ live saved_progress = storage.slot("progress", Progress {})
 live saved_ratings = storage.records<Rating>("ratings")
 
 // This area outlasts a crash, as the sticks do.
-live saved_best = storage.slot<Score?>("best", none, area: :unsent)
+live saved_best_takings = storage.slot<Score?>("best", none, area: :unsent)
 
 pub live settings = @saved_settings.value
-pub live best = @saved_best.value
+pub live best_takings = @saved_best_takings.value
 pub live is_loading = @saved_sticks.is_loading or @saved_ratings.is_loading
 
-live on_shelf = @saved_sticks.all.values()
+live ratings_on_shelf = @saved_sticks.all.values()
   .filter_map(stick => stick.order.map(order => Rating { order, stars: stick.stars }))
 
-pub live progress = @saved_progress.value.raised_to(@saved_ratings.all.values() + @on_shelf)
+pub live progress = @saved_progress.value.raised_to(@saved_ratings.all.values() + @ratings_on_shelf)
 
 // Each stick comes with its key, and the newest is first.
 pub live sticks =
@@ -48,7 +48,7 @@ task recover_stars {
 }
 
 fn save_stars() {
-  for order, stars in copy @progress.best {
+  for order, stars in copy @progress.stars {
     if stars == 0 { continue }
     if @saved_progress.value.stars_of(order) < stars {
       @saved_progress.change(it => it.record(order, stars))
@@ -56,13 +56,15 @@ fn save_stars() {
 
     // Each rating has a key of its own, so that no tab can write a worse one over a better.
     key = "{order.name}-{stars}"
+
+    // A record is in `all` even if its save failed, so after a failure it's saved again anyway.
     if @saved_ratings.has_failed or not @saved_ratings.all.has(key) {
       @saved_ratings.set(key, Rating { order, stars })
     }
   }
 }
 
-pub fn record_score(score: Score) { @saved_best.change(it => it = better_of(it, score)) }
+pub fn record_score(score: Score) { @saved_best_takings.change(it => it = better_of(it, score)) }
 
 // If storage was full when its stars were earned, the stick may be their only copy.
 pub fn remove_stick(key: Str) {

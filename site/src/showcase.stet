@@ -65,7 +65,7 @@ view Verdict(stick: Stick) {
   order = stick.order else return
 
   <StarRow stars={stick.stars}/>
-  <blockquote>"“{words.thanks_for(order)}” " <cite>{words.customer_of(order)}</cite></blockquote>
+  <blockquote>"“{words.thanks_for(order)}” " <cite>{words.who_ordered(order)}</cite></blockquote>
   <ul>
     <li>"Filled the order"</li>
     <li class.missed={not order.is_in_time(stick.seconds)}>

@@ -37,7 +37,7 @@ pub view Summary(day: Day) {
     <div class="verdict">
       <Award takings={day.takings()}/>
       <p class="unserved">"{day.unserved.with_noun("customer", "customers")} left unserved."</p>
-      <p>{words.best_takings(saved.best)}</p>
+      <p>{words.best_takings(saved.best_takings)}</p>
     </div>
     <footer>
       <LateButton class="primary" is_on={@is_ready} on.press={shop.choose(:market(day.number))}>

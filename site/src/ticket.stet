@@ -74,7 +74,7 @@ view Request(order: Order) {
     <div>
       <small>"Order {Int(order) + 1} of {Order.all.size} · {order.flavor.label}"</small>
       <h2>{order.title}</h2>
-      <blockquote>"“{words.request_of(order)}”" <cite>{words.customer_of(order)}</cite></blockquote>
+      <blockquote>"“{words.request_of(order)}”" <cite>{words.who_ordered(order)}</cite></blockquote>
     </div>
     <canvas role="img" aria-label="A sample" on.mount={await grow_sample(element, order)}></canvas>
   </header>

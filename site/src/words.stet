@@ -1,10 +1,10 @@
-// What the page says about orders.
+// What the page says about orders, wishes, coins and times, on the ticket and at the market.
 import ./rules/batch { ticks_a_second }
 import ./rules/order { Measure, Order, Wish, amount_of }
 import ./rules/score { Score }
 import ./rules/texture { Texture }
 
-pub table customer_of(order: Order) -> Str {
+pub table who_ordered(order: Order) -> Str {
   :first_taste => "Little Wren"
   :hoarfrost   => "The skating club"
   :pebbles     => "Mr. Otterby"

@@ -34,7 +34,7 @@ fn draw_hanging(pen: Pen, batch: Batch, motion: Motion, look: Look) {
 
   // The string sways after it has moved, and shivers when it's about to lose its grip.
   sway = (0.6 + 3.5 * motion.stir) * (motion.seconds * 4.0).sin()
-  shiver = if batch.is_slipping() { 1.6 * (motion.seconds * 55.0).sin() } else { 0.0 }
+  shiver = if batch.should_lift() { 1.6 * (motion.seconds * 55.0).sin() } else { 0.0 }
   pen.save()
   pen.translate(0, layout.rail_y)
   pen.rotate((sway + shiver) / (drop + 120.0))
@@ -47,7 +47,7 @@ fn draw_hanging(pen: Pen, batch: Batch, motion: Motion, look: Look) {
     look.hue,
     min(F64(batch.sugar.on_string()) / 5000.0, 0.34),
   )
-  candy.draw_string(pen, -drop / layout.site_size, batch.soak_share())
+  candy.draw_string(pen, -drop / layout.site_size, batch.string_heat_share())
   if look.shows_grains {
     grains.draw_grains(pen, batch, look.hue)
   } else {

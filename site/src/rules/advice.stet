@@ -4,7 +4,7 @@ import ./heat { Zone }
 
 // `is_filled` is whether the string fills an order from the book.
 pub fn advice_on(batch: Batch, is_filled: Bool = false) -> Str {
-  if batch.is_slipping() { return "Lift! A hot string drops its crystals." }
+  if batch.should_lift() { return "Lift! A hot string drops its crystals." }
   if is_filled and not batch.is_dipped() { return "The order is filled. Serve it!" }
   advice_in(batch.zone(), batch.is_dipped())
 }

@@ -18,8 +18,8 @@ pub const travel = 120
 const rows_a_tick = 12
 pub const rows_a_second = F64(rows_a_tick * ticks_a_second)
 
-// How long the string can stay in warm syrup before it's hot through.
-const soak_limit = 48
+// The string is hot through once it has taken up this much heat.
+const hot_through = 48
 
 // The first row that's under the surface. It's past the last row while the string is out.
 pub fn waterline_at(depth: Int) -> Int { travel - 8 - depth }
@@ -34,7 +34,7 @@ pub type Batch {
   // How many rows the string has been let down.
   pub readonly depth: Int where 0 <= it <= travel = 0,
   // How much heat the string has taken up, in ticks of warm syrup.
-  pub readonly soak: Int where 0 <= it <= soak_limit = 0,
+  pub readonly string_heat: Int where 0 <= it <= hot_through = 0,
   // The grains in the biggest crystal that has fallen.
   pub readonly worst_drop: Int = 0,
   habits: List<Habit> = [],
@@ -46,7 +46,7 @@ pub type Batch {
 
 // A string starts with a few small crystals, as if it had been rolled in sugar.
 pub fn Batch.new(seed: Int, clock: Int = 0, fallen: Int = 0) -> Batch {
-  claim result.clock == clock and result.age == 0 and result.depth == 0 and result.soak == 0
+  claim result.clock == clock and result.age == 0 and result.depth == 0 and result.string_heat == 0
   claim result.sugar.fallen == fallen and result.worst_drop == 0
 
   var sugar = Sugar(fallen: fallen), habits = List<Habit>(), rng = random.new(seed)
@@ -67,7 +67,10 @@ pub fn Batch.new(seed: Int, clock: Int = 0, fallen: Int = 0) -> Batch {
 
 // A new string over the same pot.
 pub fn Batch.restrung(self, seed: Int) -> Batch {
-  claim result.clock == @clock and result.age == 0 and result.soak == 0 and result.worst_drop == 0
+  claim result.clock == @clock
+    and result.age == 0
+    and result.string_heat == 0
+    and result.worst_drop == 0
 
   // The bottom stays, and the syrup is topped up by just the grains that left on the old string.
   // The new string's first crystals come out of that.
@@ -83,7 +86,7 @@ pub fn Batch.balance(self) -> F64 { heat.balance_for(@sugar.dissolved) }
 pub fn Batch.zone(self) -> Zone { heat.zone_of(@temperature(), @balance()) }
 
 pub fn Batch.waterline(self) -> Int { waterline_at(@depth) }
-pub fn Batch.soak_share(self) -> F64 { F64(@soak) / F64(soak_limit) }
+pub fn Batch.string_heat_share(self) -> F64 { F64(@string_heat) / F64(hot_through) }
 
 pub fn Batch.is_dipped(self) -> Bool {
   // It's dipped as soon as the lowest row, where a grain could hang, is under the surface.
@@ -92,9 +95,9 @@ pub fn Batch.is_dipped(self) -> Bool {
   @waterline() < rows
 }
 
-// Whether it's time to lift. This leaves a moment to react before the string is hot through.
-pub fn Batch.is_slipping(self) -> Bool {
-  @soak_share() >= 0.6 and @is_dipped() and @zone() == :warm
+// Whether to warn the player. That starts before the string is hot through, to leave time to react.
+pub fn Batch.should_lift(self) -> Bool {
+  @string_heat_share() >= 0.6 and @is_dipped() and @zone() == :warm
 }
 
 pub fn Batch.gem_of(self, crystal: Crystal) -> Gem {
@@ -136,11 +139,11 @@ pub fn Batch.tick(edit self, is_held_down: Bool) -> List<Crystal> {
   }
 
   // The string takes up heat only in warm syrup, and loses it twice as fast anywhere else.
-  claim @soak
+  claim @string_heat
     == if was_warm(old self, self) and @is_dipped() {
-      min(old @soak + 1, soak_limit)
+      min(old @string_heat + 1, hot_through)
     } else {
-      max(old @soak - 2, 0)
+      max(old @string_heat - 2, 0)
     }
 
   // The two figures that stars are given for.
@@ -160,7 +163,8 @@ pub fn Batch.tick(edit self, is_held_down: Bool) -> List<Crystal> {
   @depth = (@depth + if is_held_down { rows_a_tick } else { -rows_a_tick }).clamp(0, travel)
 
   is_warm = @zone() == :warm
-  @soak = (@soak + if is_warm and @is_dipped() { 1 } else { -2 }).clamp(0, soak_limit)
+  @string_heat =
+    (@string_heat + if is_warm and @is_dipped() { 1 } else { -2 }).clamp(0, hot_through)
   if is_warm { @sugar.reclaim(@sugar.fallen.ceil_div(120)) }
   if not @is_dipped() { return [] }
 
@@ -172,7 +176,7 @@ pub fn Batch.tick(edit self, is_held_down: Bool) -> List<Crystal> {
 fn Batch.crystallize(edit self) {
   claim is_growth((old @sugar).grains, @sugar.grains, waterline_at(@depth), (old @sugar).seeded)
   claim @sugar.fallen == (old @sugar).fallen and @worst_drop == old @worst_drop
-  claim (@clock, @age, @depth, @soak) == old (@clock, @age, @depth, @soak)
+  claim (@clock, @age, @depth, @string_heat) == old (@clock, @age, @depth, @string_heat)
 
   chill = (@balance() - @temperature()) / heat.cold_margin
   waterline = @waterline()
@@ -212,11 +216,11 @@ fn Batch.melt(edit self) -> List<Crystal> {
   claim every piece in result { has_come_loose(piece, (old @sugar).grains, @sugar.grains) }
   claim @sugar.fallen == (old @sugar).fallen + result.sum(piece => piece.size())
   claim is_worst_drop(@worst_drop, old @worst_drop, result)
-  claim (@clock, @age, @depth, @soak) == old (@clock, @age, @depth, @soak)
+  claim (@clock, @age, @depth, @string_heat) == old (@clock, @age, @depth, @string_heat)
 
   warmth = (@temperature() - @balance()) / 25.0
   (waterline, rounding) = (@waterline(), @rng.float())
-  is_hot_through = @soak == soak_limit
+  is_hot_through = @string_heat == hot_through
   var sites = List<Site>()
   for crystal in @crystals {
     invariant every site in sites { row_of(site) >= waterline }
@@ -260,7 +264,7 @@ pub fn Batch.snap(edit self) -> List<Crystal> {
   claim @sugar.dissolved == (old @sugar).dissolved
 
   // It takes no time, and doesn't change the luck to come.
-  claim (@clock, @age, @depth, @soak) == old (@clock, @age, @depth, @soak)
+  claim (@clock, @age, @depth, @string_heat) == old (@clock, @age, @depth, @string_heat)
   claim identical(@rng, old @rng)
 
   if not @can_snap() { return [] }

@@ -104,7 +104,7 @@ test "a string that's hot through melts nothing above the surface" {
       expect fallen.any(piece => piece.id == before[site] and piece.sites.has(site))
     }
 
-    if batch.soak_share() == 1.0 { hot_ticks += 1 }
+    if batch.string_heat_share() == 1.0 { hot_ticks += 1 }
   }
 
   expect hot_ticks >= 20
@@ -134,7 +134,7 @@ test "fallen pieces melt back whenever the syrup is warm, and at no other time" 
 // Dips until the string is hot through, and returns how many ticks it spent in the syrup.
 fn heat_through(edit batch: Batch) -> Int {
   var ticks = 0
-  while batch.soak_share() < 1.0 {
+  while batch.string_heat_share() < 1.0 {
     hold(edit batch, 1)
     if batch.is_dipped() { ticks += 1 }
   }
@@ -148,7 +148,7 @@ test "a string is hot through after 2.4 seconds, and takes half as long to cool 
   expect batch.worst_drop < 20
 
   var ticks_in_air = 0
-  while batch.soak_share() > 0.0 {
+  while batch.string_heat_share() > 0.0 {
     _ = batch.tick(false)
     if not batch.is_dipped() { ticks_in_air += 1 }
   }
@@ -161,7 +161,7 @@ test "big crystals keep their roots until the string is hot through, and then so
   roots = batch.crystals
     .filter(crystal => crystal.size() > 100)
     .map(crystal => batch.habits[crystal.id].seed)
-  while batch.soak < 47 { hold(edit batch, 1) }
+  while batch.string_heat < 47 { hold(edit batch, 1) }
   expect roots.size > 2 and roots.all(site => batch.sugar.grains[site] is not none)
   hold(edit batch, 30)
   expect roots.all(site => batch.sugar.grains[site] is none)
@@ -178,16 +178,16 @@ test "lifting for a moment doesn't make a hot string safe to dip again" {
 
 test "the warning comes in time to lift a string from the bottom of its dip" {
   var batch = crowded_batch(each(1..4))
-  while not batch.is_slipping() { hold(edit batch, 1) }
-  expect batch.soak == 29
+  while not batch.should_lift() { hold(edit batch, 1) }
+  expect batch.string_heat == 29
 
   hold(edit batch, 8)  // The player takes 0.4 seconds to let go.
   while batch.is_dipped() {
     _ = batch.tick(false)
-    expect batch.soak_share() < 1.0
+    expect batch.string_heat_share() < 1.0
   }
 
-  expect batch.worst_drop < 20 and not batch.is_slipping()
+  expect batch.worst_drop < 20 and not batch.should_lift()
 }
 
 fn size_of(crystals: [Crystal], id: Int) -> Int {

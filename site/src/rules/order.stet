@@ -59,8 +59,8 @@ pub fn Wish.is_met(self, texture: Texture) -> Bool {
   }
 }
 
-// What each customer asks for. This is written apart from the wishes, so that a slip in those, or
-// in how they're measured, can't go unnoticed.
+// What each order in the book asks for. This is written apart from the wishes, so that a slip in
+// those, or in how they're measured, can't go unnoticed.
 pub spec fn is_what_was_asked(order: Order, texture: Texture) -> Bool {
   match order {
     :first_taste => texture.grains >= 1000
@@ -77,7 +77,7 @@ pub spec fn is_what_was_asked(order: Order, texture: Texture) -> Bool {
 pub fn Order.is_filled_by(self, texture: Texture) -> Bool {
   claim result == is_what_was_asked(self, texture)
 
-  // No customer takes a bare string.
+  // A bare string fills no order.
   claim if texture == Texture {} { not result }
 
   wishes_of(self).all(wish => wish.is_met(texture))

@@ -57,7 +57,7 @@ fn should_dip(plan: Plan, wishes: [Wish], batch: Batch, edit cleared: Int) -> Bo
   needs_clearing = plan.clearing > 0
     and texture.large < plan.enough_large
     and (cleared < plan.clearing or has_enough(wishes, texture))
-  clears = needs_clearing and chill < -plan.least_warmth and batch.soak_share() < 0.75
+  clears = needs_clearing and chill < -plan.least_warmth and batch.string_heat_share() < 0.75
   if clears { cleared += reaction_ticks }
   grows or clears
 }

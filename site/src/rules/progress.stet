@@ -19,10 +19,11 @@ pub fn Job.flavor(self) -> Flavor {
   }
 }
 
-pub data Progress { best: Map<Order, Stars> = Map() }
-Progress is Json
+// The most stars that each order has earned.
+pub data Progress { stars: Map<Order, Stars> = Map() }
+Progress is Json { stars as "best" }
 
-pub fn Progress.stars_of(self, order: Order) -> Stars { @best.get(order) else 0 }
+pub fn Progress.stars_of(self, order: Order) -> Stars { @stars.get(order) else 0 }
 pub fn Progress.total_stars(self) -> Int { Order.all.sum(order => @stars_of(order)) }
 
 pub fn Progress.record(edit self, order: Order, stars: Stars) {
@@ -31,7 +32,7 @@ pub fn Progress.record(edit self, order: Order, stars: Stars) {
     other == order or @stars_of(other) == (old self).stars_of(other)
   }
 
-  @best[order] = max(@stars_of(order), stars)
+  @stars[order] = max(@stars_of(order), stars)
 }
 
 // The stars that one try at an order has earned.
