@@ -15,7 +15,6 @@ pub fn dropped_only_tiny(worst_drop: Int) -> Bool { is_tiny(worst_drop) }
 pub data Texture {
   grains: Int = 0,
   tiny: Int = 0,
-  medium: Int = 0,
   large: Int = 0,
   // The grains in the biggest crystal.
   biggest: Int = 0,
@@ -27,7 +26,7 @@ pub fn texture_of(crystals: [Crystal]) -> Texture {
   claim result.grains == crystals.sum(crystal => crystal.size())
   claim result.tiny == crystals.count(crystal => crystal.size() < tiny_below)
   claim result.large == crystals.count(crystal => crystal.size() >= large_from)
-  claim result.tiny + result.medium + result.large == crystals.size
+  claim result.tiny + result.large <= crystals.size
   claim every crystal in crystals { crystal.size() <= result.biggest }
   claim result.biggest == 0 or any crystal in crystals { crystal.size() == result.biggest }
   claim result.low_grains
@@ -39,13 +38,7 @@ pub fn texture_of(crystals: [Crystal]) -> Texture {
     texture.grains += size
     texture.biggest = max(texture.biggest, size)
     texture.low_grains += crystal.sites.count(site => row_of(site) >= string_rows / 2)
-    if is_tiny(size) {
-      texture.tiny += 1
-    } else if size < large_from {
-      texture.medium += 1
-    } else {
-      texture.large += 1
-    }
+    if is_tiny(size) { texture.tiny += 1 } else if size >= large_from { texture.large += 1 }
   }
 
   texture

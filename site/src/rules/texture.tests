@@ -7,8 +7,7 @@ fn block(size: Int, row: Int) -> Crystal {
 
 test "crystals are sorted by size, right at the limits" {
   texture = texture_of([block(19, 0), block(20, 2), block(120, 38), block(119, 70)])
-  expect texture
-    == Texture { grains: 278, tiny: 1, medium: 2, large: 1, biggest: 120, low_grains: 179 }
+  expect texture == Texture { grains: 278, tiny: 1, large: 1, biggest: 120, low_grains: 179 }
   expect texture.percent_low() == 64
 }
 
